@@ -1,0 +1,22 @@
+# Notes
+
+## Open questions about the spec
+- **Must every decision pass through a tentative state?** The spec says that sites pass through one
+  before deciding. Here a commit always needs a majority in tentative commit, and a stand-in's abort
+  a majority in tentative abort. But as in ordinary three-phase commit, three kinds of site decide
+  directly: one that hasn't voted yes aborts, a coordinator that times out waiting for votes aborts,
+  and a site that's told the outcome adopts it.
+- **Is the coordinator one of the sites?** Here it's site 1. It votes, and it counts toward a
+  majority.
+- **What if nobody reports an attempt?** The stand-in proposes abort, even if every site that it
+  heard from voted yes, since a site that it can't reach may have voted no.
+
+## Rules that must always hold
+1. No two sites ever reach opposite final decisions.
+2. One no vote rules out a commit.
+3. A site never takes back a final decision.
+4. A stand-in acts only once a majority has elected it, and follows the highest-numbered attempt
+   that it hears about.
+5. Nothing commits until a majority has been in tentative commit in the same attempt.
+6. A majority that stays connected, with messages arriving, reaches a decision, however often
+   recovery was interrupted before.
