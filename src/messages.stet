@@ -1,0 +1,24 @@
+// What sites say to each other.
+import ./tally { SiteId }
+
+pub type Direction = commit | abort
+
+// Attempt 1 is the coordinator's. Each stand-in is elected for a later one.
+pub type Attempt = Int
+
+// A tentative commit or abort, with the attempt that proposed it.
+pub data Stamp { direction: Direction, attempt: Attempt }
+
+pub type Body =
+  | vote_request
+  | yes_vote  // There's no message for a no, since that site announces an abort.
+  | proposal(Stamp)
+  | acknowledgment(Attempt)
+  | outcome(Direction)
+
+// A message for everyone goes to its sender too, so a leader votes and stamps as the others do.
+pub type Recipient = everyone | only(SiteId)
+
+pub data Message { from: SiteId, to: Recipient, body: Body }
+
+pub fn Message.is_for(self, site: SiteId) -> Bool { @to is :everyone or @to == :only(site) }
