@@ -23,6 +23,21 @@ pub fn Cluster.deliver(edit self, position: Size, to: SiteId) -> Message? {
   response
 }
 
+// Returns what the site sent.
+pub fn Cluster.time_out(edit self, id: SiteId) -> Message? {
+  require id < @sites.size
+
+  response = @sites[id].time_out()
+  if response is some(message) { @in_flight.push(message) }
+  response
+}
+
+pub fn Cluster.crash(edit self, id: SiteId) {
+  require id < @sites.size
+
+  @sites[id].crash()
+}
+
 pub fn Cluster.discard_oldest(edit self, count: Size) {
   require count <= @in_flight.size
 

@@ -1,3 +1,4 @@
+import random
 import ./messages { Stamp }
 
 // Delivers the oldest message to those of these sites that it's for, and discards it.
@@ -19,7 +20,7 @@ test "with no failures, the transaction commits exactly when every vote is yes" 
 ) {
   votes = [first] + others
   var cluster = Cluster(votes)
-  cluster.drain(List.filled_by(votes.size, id => id))
+  cluster.drain(cluster.ids())
   for site in cluster.sites {
     expect site.decision() == if votes.has(:no) { :abort } else { :commit }
   }
@@ -35,4 +36,70 @@ test "the coordinator commits only once a majority is in tentative commit" {
 
   cluster.drain([0, 1])
   expect cluster.sites.map(site => site.decision()) == [:commit, :commit, none]
+}
+
+// The network and the timers do whatever they like. Numbers are taken modulo what there is.
+type Mishap =
+  | pass_on(missed: List<u8>)
+  | deliver_out_of_turn(position: u8, to: u8)
+  | time_out(u8)
+  | crash(u8)
+
+fn Cluster.suffer(edit self, mishap: Mishap) {
+  count = @sites.size
+  match mishap {
+    :pass_on(missed) => if not @in_flight.is_empty() {
+      @pass_on(@ids().filter(id => not missed.first_items(2).has(u8(id))))
+    }
+    :deliver_out_of_turn(position, to) => if not @in_flight.is_empty() {
+      at = Int(position) % @in_flight.size
+      _ = @deliver(at, if @in_flight[at].to is :only(id) { id } else { Int(to) % count })
+    }
+    :time_out(id) => _ = @time_out(Int(id) % count)
+    :crash(id) => @crash(Int(id) % count)
+  }
+}
+
+fn Cluster.ids(self) -> List<SiteId> { @sites.map(site => site.id) }
+
+fn random_mishap(edit rng: random.Rng) -> Mishap {
+  match rng.below(20) {
+    0 => :crash(u8(rng.below(60)))
+    1..=3 => :time_out(u8(rng.below(60)))
+    4..=7 => :deliver_out_of_turn(u8(rng.below(256)), u8(rng.below(60)))
+    else => :pass_on([u8(rng.below(8)), u8(rng.below(8))])
+  }
+}
+
+test "after any loss, delay, repeat or crash, sites agree and a connected majority decides" (
+  seed: u32,
+) {
+  var rng = random.new(seed)
+  for _ in 0..20 {
+    votes = List.filled_by(1 + rng.below(6), _ => if rng.below(30) == 0 { Vote.no } else { :yes })
+    var cluster = Cluster(votes)
+
+    // Most runs get past the voting, since otherwise nearly all would abort at once.
+    if rng.below(4) > 0 {
+      for _ in 0..=votes.size { cluster.suffer(:pass_on([])) }
+    }
+
+    for _ in 0..rng.below(150) { cluster.suffer(random_mishap(edit rng)) }
+
+    // The survivors' timers run in any order, but slower than their messages.
+    var survivors = rng.sample(cluster.ids(), votes.size / 2 + 1)
+    cluster.drain(survivors)
+    for _ in 0..4 {
+      rng.shuffle(edit survivors)
+      for id in survivors {
+        _ = cluster.time_out(id)
+        cluster.drain(survivors)
+      }
+    }
+
+    expect survivors.all(id => cluster.sites[id].decision() is not none)
+    decisions = Set.of(cluster.sites.filter_map(site => site.decision()))
+    expect decisions.size == 1
+    expect not (votes.has(:no) and decisions.has(:commit))
+  }
 }

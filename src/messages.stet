@@ -12,6 +12,10 @@ pub data Stamp { direction: Direction, attempt: Attempt }
 pub type Body =
   | vote_request
   | yes_vote  // There's no message for a no, since that site announces an abort.
+  | roll_call
+  | present(Attempt)  // The latest attempt that the sender has joined.
+  | candidacy(Attempt)
+  | report(Attempt, Stamp?)  // A vote for the candidate, with the sender's tentative state.
   | proposal(Stamp)
   | acknowledgment(Attempt)
   | outcome(Direction)

@@ -1,5 +1,10 @@
 // The rules that each site follows. A site knows only its own state and the messages that reach it,
 // and it sends at most one message in response to each event.
+//
+// The coordinator collects votes, proposes commit, and decides once a majority has acknowledged
+// that. A site that times out calls the roll. If a majority answers, the lowest-numbered site among
+// them stands for a new attempt, collects a majority's reports, and goes on as the coordinator
+// would.
 import ./messages { Attempt, Body, Direction, Message, Stamp }
 import ./tally { SiteId, Tally }
 
@@ -9,16 +14,37 @@ pub const first_attempt: Attempt = 1
 pub type Vote = yes | no
 
 // Why a site decided as it did.
-pub type Grounds = voted_no | majority(Attempt) | told_by(SiteId)
+pub type Grounds = voted_no | timed_out | majority(Attempt) | told_by(SiteId)
 
 pub type State = not_voted | voted_yes | tentative(Stamp) | decided(Direction, Grounds)
 
 // What a site is busy with.
-pub type Role = idle | following(SiteId) | collecting_votes(Tally) | proposing(Proposal)
+pub type Role =
+  | idle
+  | following(SiteId)
+  | collecting_votes(Tally)
+  | calling_roll(RollCall)
+  | standing(Election)
+  | proposing(Proposal)
 
-pub data Proposal { stamp: Stamp, acknowledged: Tally }
+pub data RollCall { present: Tally, highest_attempt: Attempt }
 
-pub data Site { id: SiteId, site_count: Size, vote: Vote, state: State, role: Role }
+// `latest` is the stamp with the highest attempt that any of the backers reported.
+pub data Election { attempt: Attempt, backers: Tally, latest: Stamp? }
+
+// `basis` is the reported stamp that the proposal follows.
+pub data Proposal { stamp: Stamp, basis: Stamp?, acknowledged: Tally }
+
+// Everything but the role survives a crash.
+pub data Site {
+  id: SiteId,
+  site_count: Size,
+  vote: Vote,
+  state: State,
+  joined: Attempt = first_attempt,      // The site takes no part in attempts before this one.
+  last_stood: Attempt = first_attempt,  // It never stands twice for the same attempt.
+  role: Role,
+}
 
 pub fn Site.new(id: SiteId, site_count: Size, vote: Vote) -> Site {
   role: Role = if id == coordinator {
@@ -39,12 +65,26 @@ pub fn Site.decision(self) -> Direction? {
   if @state is :decided(direction, _) { direction } else { none }
 }
 
+pub fn Site.stamp(self) -> Stamp? {
+  if @state is :tentative(stamp) { stamp } else { none }
+}
+
 pub fn Site.receive(edit self, message: Message) -> Message? {
-  if @state is :decided(_, _) { return none }
+  if @state is :decided(direction, _) {
+    is_request = message.body is :vote_request | :roll_call | :candidacy(_) | :proposal(_)
+    return if is_request { @reply(message.from, :outcome(direction)) } else { none }
+  }
 
   match message.body {
     :vote_request => @cast_vote()
     :yes_vote => @count_vote(message.from)
+    :roll_call => @reply(message.from, :present(@joined))
+    :present(attempt) => {
+      @count_present(message.from, attempt)
+      none
+    }
+    :candidacy(attempt) => @back(message.from, attempt)
+    :report(attempt, stamp) => @count_report(message.from, attempt, stamp)
     :proposal(stamp) => @accept(message.from, stamp)
     :acknowledgment(attempt) => @count_acknowledgment(message.from, attempt)
     :outcome(direction) => {
@@ -52,6 +92,30 @@ pub fn Site.receive(edit self, message: Message) -> Message? {
       none
     }
   }
+}
+
+// The site has heard nothing for a while. A timeout that comes too soon can only delay the
+// decision.
+pub fn Site.time_out(edit self) -> Message? {
+  if @state is :decided(_, _) { return none }
+
+  // Commit hasn't been proposed, and now it can't be.
+  if @state is :not_voted or @role is :collecting_votes(_) { return @announce(:abort, :timed_out) }
+
+  if @role is :calling_roll(roll) and roll.nominee() == @id {
+    return @stand(max(roll.highest_attempt, @last_stood) + 1)
+  }
+
+  @role = :calling_roll(RollCall { present: Tally(@site_count), highest_attempt: @joined })
+  @broadcast(:roll_call)
+}
+
+pub fn Site.crash(edit self) { @role = :idle }
+
+// The site that should stand. Having just one keeps candidates from interrupting each other
+// forever.
+pub fn RollCall.nominee(self) -> SiteId? {
+  if @present.is_majority() { @present.answered.find(true) } else { none }
 }
 
 fn Site.cast_vote(edit self) -> Message? {
@@ -65,15 +129,58 @@ fn Site.count_vote(edit self, voter: SiteId) -> Message? {
   :collecting_votes(votes) = edit @role else return none
   votes.add(voter)
   if not votes.is_everyone() { return none }
-  @propose(Stamp { direction: :commit, attempt: first_attempt })
+  @propose(Stamp { direction: :commit, attempt: first_attempt }, basis: none)
 }
 
-fn Site.propose(edit self, stamp: Stamp) -> Message {
-  @role = :proposing(Proposal { stamp, acknowledged: Tally(@site_count) })
+fn Site.count_present(edit self, from: SiteId, joined: Attempt) {
+  :calling_roll(roll) = edit @role else return
+  roll.present.add(from)
+  roll.highest_attempt = max(roll.highest_attempt, joined)
+}
+
+fn Site.stand(edit self, attempt: Attempt) -> Message {
+  @last_stood = attempt
+  @role = :standing(Election { attempt, backers: Tally(@site_count), latest: none })
+  @broadcast(:candidacy(attempt))
+}
+
+// A site backs at most one candidate for each attempt, so no attempt has two stand-ins.
+fn Site.back(edit self, candidate: SiteId, attempt: Attempt) -> Message? {
+  if attempt <= @joined { return none }
+  @join(candidate, attempt)
+  @reply(candidate, :report(attempt, @stamp()))
+}
+
+fn Site.join(edit self, leader: SiteId, attempt: Attempt) {
+  @joined = attempt
+  if leader != @id { @role = :following(leader) }
+}
+
+fn Site.count_report(edit self, from: SiteId, attempt: Attempt, reported: Stamp?) -> Message? {
+  :standing(election) = edit @role else return none
+  if attempt != election.attempt { return none }
+  election.backers.add(from)
+  election.latest = later_of(election.latest, reported)
+  if not election.backers.is_majority() { return none }
+
+  // If a majority has no stamp, nobody has committed, and a site out of reach may have voted no.
+  basis = election.latest
+  @propose(Stamp { direction: basis?.direction else :abort, attempt }, basis)
+}
+
+fn later_of(known: Stamp?, reported: Stamp?) -> Stamp? {
+  current = known else return reported
+  if reported is some(stamp) and stamp.attempt > current.attempt { stamp } else { current }
+}
+
+fn Site.propose(edit self, stamp: Stamp, basis: Stamp?) -> Message {
+  @role = :proposing(Proposal { stamp, basis, acknowledged: Tally(@site_count) })
   @broadcast(:proposal(stamp))
 }
 
 fn Site.accept(edit self, leader: SiteId, stamp: Stamp) -> Message? {
+  if stamp.attempt < @joined { return none }
+  @join(leader, stamp.attempt)
   @state = :tentative(stamp)
   @reply(leader, :acknowledgment(stamp.attempt))
 }

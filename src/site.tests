@@ -1,0 +1,66 @@
+fn Site.hear(edit self, from: SiteId, body: Body) -> Body? {
+  @receive(Message { from, to: :only(@id), body })?.body
+}
+
+// Site 1 of five, which has voted yes and then timed out.
+fn calling_site() -> Site {
+  var site = Site(1, 5, :yes)
+  _ = site.hear(coordinator, :vote_request)
+  _ = site.time_out()
+  site
+}
+
+// The same site, standing for attempt 8.
+fn candidate() -> Site {
+  var site = calling_site()
+  for (from, joined) in [(1, 1), (2, 7), (3, 4)] { _ = site.hear(from, :present(joined)) }
+  _ = site.time_out()
+  site
+}
+
+test "a stand-in follows the highest attempt, in whatever order it hears, even when outnumbered" {
+  (direction, other) =
+    each((Direction.commit, Direction.abort), (Direction.abort, Direction.commit))
+  highest_from = each(1..4)
+  var site = candidate()
+  for from in 1..4 {
+    stamp = if from == highest_from {
+      Stamp { direction, attempt: 7 }
+    } else {
+      Stamp { direction: other, attempt: 6 }
+    }
+
+    response = site.hear(from, :report(8, stamp))
+    expect response == if from < 3 { none } else { :proposal(Stamp { direction, attempt: 8 }) }
+  }
+}
+
+test "a stand-in proposes abort if nobody reports an attempt, and ignores stale or repeated reports" {
+  var site = candidate()
+  for (from, attempt) in [(1, 8), (2, 8), (2, 8), (3, 7)] {
+    expect site.hear(from, :report(attempt, none)) is none
+  }
+
+  expect site.hear(4, :report(8, none)) == :proposal(Stamp { direction: :abort, attempt: 8 })
+}
+
+test "a site doesn't stand without a majority, or if a lower-numbered site answered" {
+  var site = calling_site()
+  for from in each([1, 2][..], [0, 1, 2][..]) { _ = site.hear(from, :present(1)) }
+  expect site.time_out()?.body == :roll_call
+}
+
+test "a site that has backed a candidate ignores rivals and earlier attempts, even after a crash" {
+  var site = calling_site()
+  expect site.hear(2, :candidacy(3)) == :report(3, none)
+  site.crash()
+  expect site.hear(3, :candidacy(3)) is none
+  expect site.hear(0, :proposal(Stamp { direction: :commit, attempt: 1 })) is none
+  expect site.state == :voted_yes
+}
+
+test "a site that times out before voting aborts, and never votes yes afterward" {
+  var site = Site(1, 3, :yes)
+  expect site.time_out()?.body == :outcome(:abort)
+  expect site.hear(coordinator, :vote_request) == :outcome(:abort)
+}
