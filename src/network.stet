@@ -1,0 +1,131 @@
+// The simulated network. It runs in rounds: either every message in flight arrives or is lost, or,
+// if there are none, every running site times out. So timers are slower than messages.
+import ./cluster { Cluster }
+import ./messages { Attempt, Direction, Message, Stamp }
+import ./site { Grounds, Site }
+import ./tally { SiteId }
+
+// One partition of the sites, and how long it lasts.
+pub data Phase {
+  // Each site's group, or none if it's down. A message arrives only within its sender's group.
+  group_of: List<Size?>,
+  // If this is none, the phase lasts until nothing more can happen.
+  max_rounds: Size?,
+}
+
+// Something that a site did.
+pub type Act =
+  | voted_yes
+  | called_roll
+  | answered_roll
+  | stood(Attempt)
+  | backed(candidate: SiteId, Attempt, reported: Stamp?)
+  | proposed(Stamp, basis: Stamp?)
+  | stamped(Stamp)
+  | decided(Direction, Grounds)
+  | repeated_outcome
+
+pub data Round {
+  is_timeout: Bool,
+  acts: Map<Act, Set<SiteId>> = Map(),
+  lost: Size = 0,  // A message counts once for each recipient that it missed.
+}
+
+pub fn run_phase(edit cluster: Cluster, phase: Phase) -> List<Round> {
+  require phase.group_of.size == cluster.sites.size
+
+  for id, group in phase.group_of {
+    if group is none { cluster.crash(id) }
+  }
+
+  var rounds = List<Round>(), has_timed_out = false
+  while rounds.size != phase.max_rounds {
+    if not cluster.in_flight.is_empty() {
+      rounds.push(deliver_all(edit cluster, phase))
+    } else if is_settled(cluster, phase, has_timed_out) {
+      break
+    } else {
+      rounds.push(time_out_all(edit cluster, phase))
+      has_timed_out = true
+    }
+  }
+
+  rounds
+}
+
+// Whether every running site has decided or is blocked. A roll call from before this phase's first
+// timeout doesn't show that a site is blocked, since it was taken under another partition.
+fn is_settled(cluster: Cluster, phase: Phase, has_timed_out: Bool) -> Bool {
+  cluster.sites.all(site => {
+    lacks_majority = site.role is :calling_roll(roll) and not roll.present.is_majority()
+    not phase.is_up(site.id) or site.decision() is not none or (has_timed_out and lacks_majority)
+  })
+}
+
+pub fn Phase.is_up(self, id: SiteId) -> Bool { @group_of[id] is not none }
+
+fn Phase.connects(self, from: SiteId, to: SiteId) -> Bool {
+  @is_up(from) and @group_of[from] == @group_of[to]
+}
+
+fn deliver_all(edit cluster: Cluster, phase: Phase) -> Round {
+  var round = Round { is_timeout: false }
+
+  // Responses join the end of the list, and wait for the next round.
+  count = cluster.in_flight.size
+  for position in 0..count {
+    message = cluster.in_flight[position]
+    (first, end) = if message.to is :only(id) { (id, id + 1) } else { (0, cluster.sites.size) }
+    for to in first..end {
+      if phase.connects(message.from, to) {
+        had_decided = cluster.sites[to].decision() is not none
+        sent = cluster.deliver(position, to)
+        round.record(cluster.sites[to], had_decided, sent)
+      } else {
+        round.lost += 1
+      }
+    }
+  }
+
+  cluster.discard_oldest(count)
+  round
+}
+
+fn time_out_all(edit cluster: Cluster, phase: Phase) -> Round {
+  var round = Round { is_timeout: true }
+  for id in 0..cluster.sites.size {
+    if not phase.is_up(id) { continue }
+    had_decided = cluster.sites[id].decision() is not none
+    sent = cluster.time_out(id)
+    round.record(cluster.sites[id], had_decided, sent)
+  }
+
+  round
+}
+
+fn Round.record(edit self, site: Site, had_decided: Bool, sent: Message?) {
+  if not had_decided and site.state is :decided(direction, grounds) {
+    @add(site.id, :decided(direction, grounds))
+  } else if sent is some(message) {
+    @add(site.id, act_behind(site, message))
+  }
+}
+
+fn Round.add(edit self, id: SiteId, act: Act) {
+  _ = @acts.get_or_insert_by(act, () => Set()).add(id)
+}
+
+// What a site did, given the message that it has just sent.
+fn act_behind(site: Site, sent: Message) -> Act {
+  match (sent.body, sent.to, site.role, site.state) {
+    (:yes_vote, _, _, _) => :voted_yes
+    (:roll_call, _, _, _) => :called_roll
+    (:present(_), _, _, _) => :answered_roll
+    (:candidacy(attempt), _, _, _) => :stood(attempt)
+    (:report(attempt, stamp), :only(candidate), _, _) => :backed(candidate, attempt, stamp)
+    (:proposal(stamp), _, :proposing(proposal), _) => :proposed(stamp, proposal.basis)
+    (:acknowledgment(_), _, _, :tentative(stamp)) => :stamped(stamp)
+    (:outcome(_), _, _, _) => :repeated_outcome
+    else => panic("a site sent a message that doesn't fit its state")
+  }
+}
