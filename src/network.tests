@@ -1,3 +1,4 @@
+import random
 import ./site { State, Vote }
 
 // Each character is a site's group, or a dot if the site is down.
@@ -64,4 +65,67 @@ test "recovery can be interrupted any number of times" {
 
   _ = run_phase(edit cluster, phase("aaa"))
   expect decisions(cluster) == [:commit, :commit, :commit]
+}
+
+// Every way to split three sites, with any of them down.
+const splits_of_three = [
+  "aaa", "aab", "aba", "abb", "abc", "aa.", "ab.", "a.a", "a.b", ".aa", ".ab", "a..", ".a.", "..a",
+  "...",
+]
+
+fn expect_safe(votes: [Vote], before: Cluster, after: Cluster) {
+  outcomes = decisions(after)
+  expect not (outcomes.has(:commit) and (outcomes.has(:abort) or votes.has(:no)))
+  for id, outcome in decisions(before) { expect outcome is none or outcome == outcomes[id] }
+}
+
+// Lets a partition last, and expects each majority in it to decide, and any others to be truly
+// stuck.
+fn expect_settles(start: Cluster, groups: Str) {
+  var cluster = copy start
+  expect run_phase(edit cluster, phase(groups, 21)).size <= 20
+  outcomes = decisions(cluster)
+  for id, group in groups.bytes {
+    is_majority = group != '.' and 2 * groups.bytes.count(other => other == group) > groups.size
+    if is_majority { expect outcomes[id] is not none }
+  }
+
+  settled = copy cluster.sites
+  for _ in 0..3 { _ = run_phase(edit cluster, phase(groups, 1)) }
+  expect cluster.sites == settled
+}
+
+test "from every state that three sites reach in three attempts, they agree and a majority decides" {
+  set_time_limit(120s)
+  votes = [each(Vote.all), each(Vote.all), each(Vote.all)]
+  var pending: List<Cluster> = [Cluster(votes)]
+  var seen = Set<(List<Site>, List<Message>)>()
+  while pending.pop() is some(before) {
+    for groups in ["aaa", "aab", "aba", "abb"] { expect_settles(before, groups) }
+    for groups in splits_of_three {
+      var after = copy before
+      _ = run_phase(edit after, phase(groups, 1))
+      expect_safe(votes, before, after)
+      is_in_bounds = after.sites.all(site => site.last_stood <= 3)
+      if is_in_bounds and seen.add((after.sites, after.in_flight)) { pending.push(after) }
+    }
+  }
+}
+
+test "after random partitions of up to seven sites, they agree and a majority decides" (seed: u32) {
+  var rng = random.new(seed)
+  for _ in 0..10 {
+    site_count = 1 + rng.below(7)
+    votes = List.filled_by(site_count, _ => if rng.below(30) == 0 { Vote.no } else { :yes })
+    var cluster = Cluster(votes)
+    _ = run_phase(edit cluster, phase("a".repeat(site_count), rng.below(4)))
+    for _ in 0..12 {
+      groups =
+        List.filled_by(site_count, _ => ["a", "a", "a", "a", "b", "."][rng.below(6)]).join("")
+      expect_settles(cluster, groups)
+      before = copy cluster
+      _ = run_phase(edit cluster, phase(groups, 1 + rng.below(8)))
+      expect_safe(votes, before, cluster)
+    }
+  }
 }
