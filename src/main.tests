@@ -1,0 +1,70 @@
+// These tests run the real main on a simulated machine.
+import server/scenarios { CommandResult, run_command }
+
+fn with_tool(scene: fn()) { scenarios.run(main, autostart: false, scene) }
+
+test "a majority finishes without the coordinator, and a minority says why it waits"
+    with scenarios {
+  expected = """
+    Votes: yes, yes, yes, yes, yes. Site 1 coordinates, and a majority is 3 of 5.
+
+    Phase 1: sites 1-5 together
+      site 1  voted yes  waiting for acknowledgments of commit in attempt 1 (has 0, needs 3)
+      site 2  voted yes  waiting for site 1's proposal in attempt 1
+      site 3  voted yes  waiting for site 1's proposal in attempt 1
+      site 4  voted yes  waiting for site 1's proposal in attempt 1
+      site 5  voted yes  waiting for site 1's proposal in attempt 1
+
+    Phase 2: site 2 alone; sites 3-5 together; site 1 down
+      site 1  voted yes  down
+      site 2  voted yes  waiting for a majority to answer its roll call (has 1, needs 3)
+      site 3  aborted    a majority acknowledged attempt 2
+      site 4  aborted    told by site 3
+      site 5  aborted    told by site 3
+
+    Result: sites 3-5 aborted; sites 1-2 undecided.
+
+    """
+  with_tool(() => {
+    expect run_command("yes,yes,yes,yes,yes all:2 2/3-5") == CommandResult { stdout: expected }
+  })
+}
+
+// A command line, and a line that it prints.
+table Example  | arguments: Str             | line: Str {
+  no_phases    | "yes,yes"                  | "Result: sites 1-2 committed."
+  one_site     | "yes"                      | "Result: site 1 committed."
+  no_vote      | "yes,no,yes"               | "site 2  aborted  voted no"
+  never_asked  | "yes,yes,yes 2"            | "site 2  aborted    timed out before the voting finished"
+  missing_vote | "yes,yes,yes 1,2"          | "site 1  aborted    timed out before the voting finished"
+  not_started  | "yes,yes all:0"            | "site 2  not voted  waiting for the request to vote"
+  collecting   | "yes,yes,yes 1,2:2"        | "site 1  voted yes  waiting for votes from site 3"
+  stamped      | "yes,yes all:3"            | "site 2  tentative commit (attempt 1)  waiting for site 1's decision in attempt 1"
+  restarted    | "yes,yes all:2 none all:0" | "site 1  voted yes  restarted, and waiting to time out"
+  nominee      | "yes,yes,yes all:2 2,3:4"  | "site 2  voted yes  heard a majority, and will stand when it times out"
+  deferring    | "yes,yes,yes all:2 2,3:4"  | "site 3  voted yes  waiting for site 2 to stand"
+  standing     | "yes,yes,yes all:2 2,3:5"  | "site 2  voted yes  waiting to be elected for attempt 2 (has 0, needs 2)"
+  backing      | "yes,yes,yes all:2 2,3:6"  | "site 3  voted yes  waiting for site 2's proposal in attempt 2"
+}
+
+test "each state has its reason" with scenarios {
+  example = each(Example.all)
+  with_tool(() => {
+    outcome = run_command(example.arguments)
+    expect outcome.exit_code == 0
+      and outcome.stdout.lines().any(line => line.trim() == example.line)
+  })
+}
+
+test "a mistake is reported before anything runs" with scenarios {
+  (arguments, message) = each(
+    ("yes,maybe", "votes: a vote is yes or no, not 'maybe'"),
+    ("yes,yes all 1/3", "phase 2: there's no site 3, since the votes are for sites 1 to 2"),
+    ("yes,yes 1/1", "phase 1: site 1 is named twice"),
+    ("yes,yes a", "phase 1: expected a site such as 2 or a range such as 2-4, not 'a'"),
+    ("yes,yes all:x", "phase 1: expected a number of rounds after the colon, not 'x'"),
+  )
+  with_tool(() => {
+    expect run_command(arguments) == CommandResult { exit_code: 2, stderr: "finish: {message}\n" }
+  })
+}

@@ -1,0 +1,132 @@
+// Puts a simulation into words. Sites are numbered from 1 here.
+import unicode
+import ./messages { Direction, Stamp }
+import ./network { Phase }
+import ./site { Grounds, Site, State, first_attempt }
+import ./tally { SiteId, Tally, majority_of }
+
+pub fn introduction(sites: [Site]) -> Text {
+  votes = sites.map(site => site.vote.name).join(", ")
+  "Votes: {votes}. Site 1 coordinates, and a majority is {majority_of(sites.size)} of {sites.size}.\n"
+}
+
+pub fn heading(number: Int, phase: Phase) -> Text {
+  var groups = Map<Size, List<SiteId>>(), down = List<SiteId>()
+  for id, group in phase.group_of {
+    if group is some(key) { groups.get_or_insert(key, []).push(id) } else { down.push(id) }
+  }
+
+  var parts = groups.map(
+    (_, members) => "{named(members)} {if members.size == 1 { "alone" } else { "together" }}"
+  )
+  if not down.is_empty() { parts.push("{named(down)} down") }
+  "\nPhase {number}: {parts.join("; ")}\n"
+}
+
+// A line for each site, with its state, and why it decided or what it's waiting for.
+pub fn states(sites: [Site], phase: Phase) -> Text {
+  rows: List<List<Text>> = sites.map(site => {
+    reason: Text = if phase.is_up(site.id) { explain(site) } else { "down" }
+    ["  site {site.id + 1}", describe_state(site.state), reason]
+  })
+
+  unicode.format_table(rows, [])
+}
+
+pub fn conclusion(sites: [Site]) -> Text {
+  var parts = List<Text>()
+  for decision in [Direction.commit, Direction.abort, none] {
+    ids = sites.filter_map(site => if site.decision() == decision { site.id } else { none })
+    verb = if decision is some(direction) { past_tense(direction) } else { "undecided" }
+    if not ids.is_empty() { parts.push("{named(ids)} {verb}") }
+  }
+
+  "\nResult: {parts.join("; ")}.\n"
+}
+
+fn describe_state(state: State) -> Text {
+  match state {
+    :not_voted => "not voted"
+    :voted_yes => "voted yes"
+    :tentative(stamp) => describe_stamp(stamp)
+    :decided(direction, _) => past_tense(direction)
+  }
+}
+
+fn describe_stamp(stamp: Stamp) -> Text {
+  "tentative {stamp.direction.name} (attempt {stamp.attempt})"
+}
+
+table past_tense(direction: Direction) -> Str {
+  :commit => "committed"
+  :abort  => "aborted"
+}
+
+fn describe_grounds(grounds: Grounds) -> Text {
+  match grounds {
+    :voted_no => "voted no"
+    :timed_out => "timed out before the voting finished"
+    :majority(attempt) => "a majority acknowledged attempt {attempt}"
+    :told_by(id) => "told by site {id + 1}"
+  }
+}
+
+fn explain(site: Site) -> Text {
+  if site.state is :decided(_, grounds) { return describe_grounds(grounds) }
+
+  match site.role {
+    :idle => "restarted, and waiting to time out"
+    :following(leader) => {
+      awaited = if site.stamp()?.attempt == site.joined { "decision" } else { "proposal" }
+      if site.state is :not_voted and site.joined == first_attempt {
+        "waiting for the request to vote"
+      } else {
+        "waiting for site {leader + 1}'s {awaited} in attempt {site.joined}"
+      }
+    }
+    :collecting_votes(votes) =>
+      "waiting for votes from {named(members(votes, have_answered: false))}"
+    :calling_roll(roll) => match roll.nominee() {
+      none => "waiting for a majority to answer its roll call {progress(roll.present)}"
+      some(id) if id == site.id => "heard a majority, and will stand when it times out"
+      some(id) => "waiting for site {id + 1} to stand"
+    }
+    :standing(election) =>
+      "waiting to be elected for attempt {election.attempt} {progress(election.backers)}"
+    :proposing(proposal) => {
+      Stamp { direction, attempt } = proposal.stamp
+      "waiting for acknowledgments of {direction.name} in attempt {attempt} {progress(proposal.acknowledged)}"
+    }
+  }
+}
+
+fn progress(tally: Tally) -> Text {
+  "(has {tally.count}, needs {majority_of(tally.answered.size)})"
+}
+
+fn members(tally: Tally, have_answered: Bool) -> List<SiteId> {
+  var ids = List<SiteId>()
+  for id, answered in tally.answered {
+    if answered == have_answered { ids.push(id) }
+  }
+
+  ids
+}
+
+fn named(ids: [SiteId]) -> Text {
+  "{if ids.size == 1 { "site" } else { "sites" }} {numbers(ids)}"
+}
+
+// Writes sites as the command line takes them, as in "1,3-5".
+fn numbers(ids: [SiteId]) -> Text {
+  var runs = List<(SiteId, SiteId)>()
+  for id in ids.sorted() {
+    if edit runs.last() is some(run) and run.1 + 1 == id { run.1 = id } else { runs.push((id, id)) }
+  }
+
+  runs
+    .map(((first, last)) => if first == last { "{first + 1}" } else { "{first + 1}-{last + 1}" })
+    .join(",")
+}
+
+expect numbers([4, 0, 2, 3, 9]) == "1,3-5,10"
