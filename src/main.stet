@@ -18,16 +18,19 @@ data Options {
   // groups of connected sites, as in 1,4/2-3, or all or none. Sites that aren't named are down.
   // Add :N to cut the phase short after N rounds
   phases: List<Text>,
+  // leave out what happens in each round
+  quiet: Bool,
 }
 
-Options is cli.Cli { votes as "VOTES", phases as "PHASE" }
+Options is cli.Cli { votes as "VOTES", phases as "PHASE", quiet as "-q --quiet" }
 
-fn simulate_transaction(votes: [Vote], phases: [Phase]) {
+fn simulate_transaction(votes: [Vote], phases: [Phase], is_quiet: Bool) {
   var cluster = Cluster(votes)
   io.write_stdout(report.introduction(cluster.sites))
   for index, phase in phases {
     io.write_stdout(report.heading(index + 1, phase))
-    _ = run_phase(edit cluster, phase)
+    rounds = run_phase(edit cluster, phase)
+    if not is_quiet { io.write_stdout(report.history(rounds)) }
     io.write_stdout(report.states(cluster.sites, phase))
   }
 
@@ -51,7 +54,7 @@ fn main() -> u8 {
     phases.push(phase)
   }
 
-  simulate_transaction(votes, phases) catch e {
+  simulate_transaction(votes, phases, options.quiet) catch e {
     return io.report(1, "finish: output was lost: {e}")
   }
 

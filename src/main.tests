@@ -26,28 +26,32 @@ test "a majority finishes without the coordinator, and a minority says why it wa
 
     """
   with_tool(() => {
-    expect run_command("yes,yes,yes,yes,yes all:2 2/3-5") == CommandResult { stdout: expected }
+    expect run_command("-q yes,yes,yes,yes,yes all:2 2/3-5") == CommandResult { stdout: expected }
   })
 }
 
 // A command line, and a line that it prints.
-table Example  | arguments: Str             | line: Str {
-  no_phases    | "yes,yes"                  | "Result: sites 1-2 committed."
-  one_site     | "yes"                      | "Result: site 1 committed."
-  no_vote      | "yes,no,yes"               | "site 2  aborted  voted no"
-  never_asked  | "yes,yes,yes 2"            | "site 2  aborted    timed out before the voting finished"
-  missing_vote | "yes,yes,yes 1,2"          | "site 1  aborted    timed out before the voting finished"
-  not_started  | "yes,yes all:0"            | "site 2  not voted  waiting for the request to vote"
-  collecting   | "yes,yes,yes 1,2:2"        | "site 1  voted yes  waiting for votes from site 3"
-  stamped      | "yes,yes all:3"            | "site 2  tentative commit (attempt 1)  waiting for site 1's decision in attempt 1"
-  restarted    | "yes,yes all:2 none all:0" | "site 1  voted yes  restarted, and waiting to time out"
-  nominee      | "yes,yes,yes all:2 2,3:4"  | "site 2  voted yes  heard a majority, and will stand when it times out"
-  deferring    | "yes,yes,yes all:2 2,3:4"  | "site 3  voted yes  waiting for site 2 to stand"
-  standing     | "yes,yes,yes all:2 2,3:5"  | "site 2  voted yes  waiting to be elected for attempt 2 (has 0, needs 2)"
-  backing      | "yes,yes,yes all:2 2,3:6"  | "site 3  voted yes  waiting for site 2's proposal in attempt 2"
+table Example  | arguments: Str              | line: Str {
+  no_phases    | "yes,yes"                   | "Result: sites 1-2 committed."
+  one_site     | "yes"                       | "Result: site 1 committed."
+  no_vote      | "yes,no,yes"                | "site 2  aborted  voted no"
+  never_asked  | "yes,yes,yes 2"             | "site 2  aborted    timed out before the voting finished"
+  missing_vote | "yes,yes,yes 1,2"           | "site 1  aborted    timed out before the voting finished"
+  not_started  | "yes,yes all:0"             | "site 2  not voted  waiting for the request to vote"
+  collecting   | "yes,yes,yes 1,2:2"         | "site 1  voted yes  waiting for votes from site 3"
+  stamped      | "yes,yes all:3"             | "site 2  tentative commit (attempt 1)  waiting for site 1's decision in attempt 1"
+  restarted    | "yes,yes all:2 none all:0"  | "site 1  voted yes  restarted, and waiting to time out"
+  nominee      | "yes,yes,yes all:2 2,3:4"   | "site 2  voted yes  heard a majority, and will stand when it times out"
+  deferring    | "yes,yes,yes all:2 2,3:4"   | "site 3  voted yes  waiting for site 2 to stand"
+  standing     | "yes,yes,yes all:2 2,3:5"   | "site 2  voted yes  waiting to be elected for attempt 2 (has 0, needs 2)"
+  voting       | "yes,yes"                   | "round 1  sites 1-2 voted yes"
+  proposing    | "yes,yes"                   | "round 2  site 1 proposed commit in attempt 1: every site voted yes"
+  no_attempt   | "yes,yes,yes all:2 2,3:7"   | "round 7  site 2 proposed abort in attempt 2: a majority elected it, and reported no attempt"
+  catching_up  | "yes,yes,yes all:3 1,2 2,3" | "round 2  site 2 answered with the outcome"
+  backing      | "yes,yes,yes all:2 2,3:6"   | "site 3  voted yes  waiting for site 2's proposal in attempt 2"
 }
 
-test "each state has its reason" with scenarios {
+test "each state and each act has its words" with scenarios {
   example = each(Example.all)
   with_tool(() => {
     outcome = run_command(example.arguments)
@@ -66,5 +70,39 @@ test "a mistake is reported before anything runs" with scenarios {
   )
   with_tool(() => {
     expect run_command(arguments) == CommandResult { exit_code: 2, stderr: "finish: {message}\n" }
+  })
+}
+
+test "each round of a recovery is told" with scenarios {
+  expected = """
+    Phase 3: sites 2-3 together; site 1 down
+      round 1   the network lost 2 messages
+      round 2   sites 2-3 timed out and called the roll
+      round 3   sites 2-3 answered the roll call
+                the network lost 2 messages
+      round 4   messages arrived, and no site had to act
+      round 5   site 2 stood for election in attempt 2
+                site 3 timed out and called the roll
+      round 6   site 2 backed site 2 for attempt 2, reporting no tentative state
+                site 3 backed site 2 for attempt 2, reporting tentative commit (attempt 1)
+                sites 2-3 answered the roll call
+                the network lost 2 messages
+      round 7   site 2 proposed commit in attempt 2: a majority elected it, and the latest report was tentative commit (attempt 1)
+      round 8   sites 2-3 entered tentative commit (attempt 2)
+                the network lost 1 message
+      round 9   site 2 committed: a majority acknowledged attempt 2
+      round 10  site 3 committed: told by site 2
+                the network lost 1 message
+
+      site 1  tentative commit (attempt 1)  down
+      site 2  committed                     a majority acknowledged attempt 2
+      site 3  committed                     told by site 2
+
+    Result: sites 2-3 committed; site 1 undecided.
+
+    """
+  with_tool(() => {
+    stdout = run_command("yes,yes,yes all:2 1,3/2:1 2,3").stdout
+    expect stdout.last_bytes(expected.size) == expected
   })
 }

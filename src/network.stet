@@ -26,7 +26,6 @@ pub type Act =
   | repeated_outcome
 
 pub data Round {
-  is_timeout: Bool,
   acts: Map<Act, Set<SiteId>> = Map(),
   lost: Size = 0,  // A message counts once for each recipient that it missed.
 }
@@ -69,7 +68,7 @@ fn Phase.connects(self, from: SiteId, to: SiteId) -> Bool {
 }
 
 fn deliver_all(edit cluster: Cluster, phase: Phase) -> Round {
-  var round = Round { is_timeout: false }
+  var round = Round {}
 
   // Responses join the end of the list, and wait for the next round.
   count = cluster.in_flight.size
@@ -92,7 +91,7 @@ fn deliver_all(edit cluster: Cluster, phase: Phase) -> Round {
 }
 
 fn time_out_all(edit cluster: Cluster, phase: Phase) -> Round {
-  var round = Round { is_timeout: true }
+  var round = Round {}
   for id in 0..cluster.sites.size {
     if not phase.is_up(id) { continue }
     had_decided = cluster.sites[id].decision() is not none

@@ -1,7 +1,7 @@
 // Puts a simulation into words. Sites are numbered from 1 here.
 import unicode
 import ./messages { Direction, Stamp }
-import ./network { Phase }
+import ./network { Act, Phase, Round }
 import ./site { Grounds, Site, State, first_attempt }
 import ./tally { SiteId, Tally, majority_of }
 
@@ -16,11 +16,28 @@ pub fn heading(number: Int, phase: Phase) -> Text {
     if group is some(key) { groups.get_or_insert(key, []).push(id) } else { down.push(id) }
   }
 
-  var parts = groups.map(
-    (_, members) => "{named(members)} {if members.size == 1 { "alone" } else { "together" }}"
-  )
+  var parts =
+    groups.map((_, ids) => named(ids) + if ids.size == 1 { " alone" } else { " together" })
   if not down.is_empty() { parts.push("{named(down)} down") }
   "\nPhase {number}: {parts.join("; ")}\n"
+}
+
+// What happened in each round. Sites that did the same thing share a line.
+pub fn history(rounds: [Round]) -> Text {
+  var rows = List<List<Text>>()
+  for index, round in rounds {
+    var lines = round.acts.map((act, ids) => "{named(ids.keys())} {describe_act(act)}")
+    if round.lost > 0 {
+      lines.push("the network lost {round.lost.with_noun("message", "messages")}")
+    }
+
+    if lines.is_empty() { lines.push("messages arrived, and no site had to act") }
+    for position, line in lines {
+      rows.push([if position == 0 { "  round {index + 1}" } else { "" }, line])
+    }
+  }
+
+  if rows.is_empty() { "" } else { unicode.format_table(rows, []) + "\n" }
 }
 
 // A line for each site, with its state, and why it decided or what it's waiting for.
@@ -42,6 +59,31 @@ pub fn conclusion(sites: [Site]) -> Text {
   }
 
   "\nResult: {parts.join("; ")}.\n"
+}
+
+fn describe_act(act: Act) -> Text {
+  match act {
+    :voted_yes => "voted yes"
+    :called_roll => "timed out and called the roll"
+    :answered_roll => "answered the roll call"
+    :stood(attempt) => "stood for election in attempt {attempt}"
+    :backed(candidate, attempt, reported) => {
+      stamp = reported.map(stamp => describe_stamp(stamp)) else "no tentative state"
+      "backed site {candidate + 1} for attempt {attempt}, reporting {stamp}"
+    }
+    :proposed(stamp, basis) => {
+      "proposed {stamp.direction.name} in attempt {stamp.attempt}: {describe_basis(stamp, basis)}"
+    }
+    :stamped(stamp) => "entered {describe_stamp(stamp)}"
+    :decided(direction, grounds) => "{past_tense(direction)}: {describe_grounds(grounds)}"
+    :repeated_outcome => "answered with the outcome"
+  }
+}
+
+fn describe_basis(proposed: Stamp, basis: Stamp?) -> Text {
+  if proposed.attempt == first_attempt { return "every site voted yes" }
+  latest = basis else return "a majority elected it, and reported no attempt"
+  "a majority elected it, and the latest report was {describe_stamp(latest)}"
 }
 
 fn describe_state(state: State) -> Text {
