@@ -1,0 +1,24 @@
+#!/bin/sh
+# Runs the built program, $PROGRAM, on many sites and on many interrupted recoveries.
+set -e
+
+expect_line() {
+  grep -qxF -- "$1" out || { echo "expected '$1', but the output ends with: $(tail -5 out)"; exit 1; }
+}
+
+# Of 1,001 sites, 500 have to wait and 501 can finish.
+votes=yes
+for _ in $(seq 1000); do votes=$votes,yes; done
+"$PROGRAM" "$votes" all:3 2-1001:7 3-1001:7 1-500/501-1001 > out
+expect_line 'Result: sites 501-1001 committed; sites 1-500 undecided.'
+
+# Ten thousand stand-ins each crash just before they can decide.
+phases=$(for _ in $(seq 5000); do echo none 1,2:7 none 2,3:7; done)
+"$PROGRAM" --quiet yes,yes,yes all:3 $phases none all > out
+expect_line '  site 1  committed  a majority acknowledged attempt 10002'
+expect_line 'Result: sites 1-3 committed.'
+
+code=0
+"$PROGRAM" yes,maybe > out 2>&1 || code=$?
+[ "$code" = 2 ]
+expect_line "finish: votes: a vote is yes or no, not 'maybe'"
