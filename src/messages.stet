@@ -11,7 +11,8 @@ pub data Stamp { direction: Direction, attempt: Attempt }
 
 pub type Body =
   | vote_request
-  | yes_vote  // There's no message for a no, since that site announces an abort.
+  | yes_vote
+  | veto  // The sender voted no or gave up on the voting, so commit will never be proposed.
   | roll_call
   | present(Attempt)  // The latest attempt that the sender has joined.
   | candidacy(Attempt)

@@ -78,6 +78,7 @@ pub fn Site.receive(edit self, message: Message) -> Message? {
   match message.body {
     :vote_request => @cast_vote()
     :yes_vote => @count_vote(message.from)
+    :veto => @adopt(message.from, :abort)
     :roll_call => @reply(message.from, :present(@joined))
     :present(attempt) => {
       @count_present(message.from, attempt)
@@ -87,10 +88,7 @@ pub fn Site.receive(edit self, message: Message) -> Message? {
     :report(attempt, stamp) => @count_report(message.from, attempt, stamp)
     :proposal(stamp) => @accept(message.from, stamp)
     :acknowledgment(attempt) => @count_acknowledgment(message.from, attempt)
-    :outcome(direction) => {
-      @decide(direction, :told_by(message.from))
-      none
-    }
+    :outcome(direction) => @adopt(message.from, direction)
   }
 }
 
@@ -100,7 +98,7 @@ pub fn Site.time_out(edit self) -> Message? {
   if @state is :decided(_, _) { return none }
 
   // Commit hasn't been proposed, and now it can't be.
-  if @state is :not_voted or @role is :collecting_votes(_) { return @announce(:abort, :timed_out) }
+  if @state is :not_voted or @role is :collecting_votes(_) { return @veto(:timed_out) }
 
   if @role is :calling_roll(roll) and roll.nominee() == @id {
     return @stand(max(roll.highest_attempt, @last_stood) + 1)
@@ -120,7 +118,7 @@ pub fn RollCall.nominee(self) -> SiteId? {
 
 fn Site.cast_vote(edit self) -> Message? {
   if @state is not :not_voted { return none }
-  if @vote is :no { return @announce(:abort, :voted_no) }
+  if @vote is :no { return @veto(:voted_no) }
   @state = :voted_yes
   @reply(coordinator, :yes_vote)
 }
@@ -190,7 +188,9 @@ fn Site.count_acknowledgment(edit self, from: SiteId, attempt: Attempt) -> Messa
   if attempt != proposal.stamp.attempt { return none }
   proposal.acknowledged.add(from)
   if not proposal.acknowledged.is_majority() { return none }
-  @announce(proposal.stamp.direction, :majority(attempt))
+  direction = proposal.stamp.direction
+  @decide(direction, :majority(attempt))
+  @broadcast(:outcome(direction))
 }
 
 fn Site.decide(edit self, direction: Direction, grounds: Grounds) {
@@ -198,9 +198,14 @@ fn Site.decide(edit self, direction: Direction, grounds: Grounds) {
   @role = :idle
 }
 
-fn Site.announce(edit self, direction: Direction, grounds: Grounds) -> Message {
-  @decide(direction, grounds)
-  @broadcast(:outcome(direction))
+fn Site.veto(edit self, grounds: Grounds) -> Message {
+  @decide(:abort, grounds)
+  @broadcast(:veto)
+}
+
+fn Site.adopt(edit self, from: SiteId, direction: Direction) -> Message? {
+  @decide(direction, :told_by(from))
+  none
 }
 
 fn Site.reply(self, to: SiteId, body: Body) -> Message {

@@ -61,6 +61,6 @@ test "a site that has backed a candidate ignores rivals and earlier attempts, ev
 
 test "a site that times out before voting aborts, and never votes yes afterward" {
   var site = Site(1, 3, :yes)
-  expect site.time_out()?.body == :outcome(:abort)
+  expect site.time_out()?.body == :veto
   expect site.hear(coordinator, :vote_request) == :outcome(:abort)
 }
