@@ -9,6 +9,12 @@ pub type Attempt = Int
 // A tentative commit or abort, with the attempt that proposed it.
 pub data Stamp { direction: Direction, attempt: Attempt }
 
+// Whether `stamp` is from an attempt at least as high as `other`'s. Having no stamp ranks lowest.
+pub spec fn is_as_late(stamp: Stamp?, other: Stamp?) -> Bool {
+  earlier = other else return true
+  stamp is some(later) and later.attempt >= earlier.attempt
+}
+
 pub type Body =
   | vote_request
   | yes_vote

@@ -5,7 +5,7 @@
 // that. A site that times out calls the roll. If a majority answers, the lowest-numbered site among
 // them stands for a new attempt, collects a majority's reports, and goes on as the coordinator
 // would.
-import ./messages { Attempt, Body, Direction, Message, Stamp }
+import ./messages { Attempt, Body, Direction, Message, Stamp, is_as_late }
 import ./tally { SiteId, Tally }
 
 pub const coordinator: SiteId = 0
@@ -70,6 +70,23 @@ pub fn Site.stamp(self) -> Stamp? {
 }
 
 pub fn Site.receive(edit self, message: Message) -> Message? {
+  claim if old @state is :decided(_, _) { @state == old @state }
+
+  // A site acknowledges an attempt only by entering the tentative state that was proposed in it.
+  claim if result is some(sent) and sent.body is :acknowledgment(attempt) {
+    message.body is :proposal(stamp) and stamp.attempt == attempt and @state == :tentative(stamp)
+  }
+
+  // A candidate takes in every report for its attempt, and nothing else changes what it has heard.
+  claim if old @role is :standing(election) and old @state is not :decided(_, _) {
+    if message.body is :report(attempt, reported) and attempt == election.attempt {
+      takes_in(election, message.from, reported, @role, result)
+    } else {
+      (@role == old @role or @role is :idle | :following(_))
+        and result?.body is not some(:proposal(_))
+    }
+  }
+
   if @state is :decided(direction, _) {
     is_request = message.body is :vote_request | :roll_call | :candidacy(_) | :proposal(_)
     return if is_request { @reply(message.from, :outcome(direction)) } else { none }
@@ -92,9 +109,39 @@ pub fn Site.receive(edit self, message: Message) -> Message? {
   }
 }
 
+// A candidate keeps the latest stamp that it has heard of, and as soon as it has a majority, it
+// proposes that stamp's direction.
+spec fn takes_in(
+  before: Election,
+  from: SiteId,
+  reported: Stamp?,
+  role: Role,
+  sent: Message?,
+) -> Bool {
+  latest = if is_as_late(before.latest, reported) { before.latest } else { reported }
+  backers = before.backers.answered.with_item_at(from, true)
+  if 2 * backers.count(has_answered => has_answered) > backers.size {
+    direction: Direction = if latest is some(stamp) { stamp.direction } else { :abort }
+    sent?.body == :proposal(Stamp { direction, attempt: before.attempt })
+  } else {
+    sent is none
+      and role is :standing(after)
+      and after.attempt == before.attempt
+      and after.latest == latest
+      and after.backers.answered == backers
+  }
+}
+
 // The site has heard nothing for a while. A timeout that comes too soon can only delay the
 // decision.
 pub fn Site.time_out(edit self) -> Message? {
+  claim if old @state is :decided(_, _) { @state == old @state }
+
+  // An election starts with no backers, and nothing heard.
+  claim if @role is :standing(election) and @state is not :decided(_, _) {
+    election.backers.count == 0 and election.latest is none
+  }
+
   if @state is :decided(_, _) { return none }
 
   // Commit hasn't been proposed, and now it can't be.

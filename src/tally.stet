@@ -4,6 +4,7 @@
 pub type SiteId = Size
 
 pub type Tally { pub readonly answered: List<Bool>, pub readonly count: Size }
+  claim @count == @answered.count(has_answered => has_answered)
 
 // The smallest number of sites that's more than half of them.
 pub fn majority_of(site_count: Size) -> Size { site_count / 2 + 1 }
@@ -13,14 +14,42 @@ pub fn Tally.new(site_count: Size) -> Tally {
 }
 
 pub fn Tally.add(edit self, site: SiteId) {
+  require site < @answered.size
+  claim @answered == (old @answered).with_item_at(site, true)
+
   if @answered[site] { return }
   @answered[site] = true
   @count += 1
 }
 
-pub fn Tally.is_majority(self) -> Bool { @count >= majority_of(@answered.size) }
+pub fn Tally.is_majority(self) -> Bool {
+  claim result == (2 * @count > @answered.size)
 
-pub fn Tally.is_everyone(self) -> Bool { @count == @answered.size }
+  @count >= majority_of(@answered.size)
+}
+
+pub fn Tally.is_everyone(self) -> Bool {
+  claim result == every has_answered in @answered { has_answered }
+
+  @count == @answered.size
+}
+
+// Any two majorities have a site in common.
+pub proof fn majorities_overlap(a: Tally, b: Tally) {
+  require a.answered.size == b.answered.size, a.is_majority(), b.is_majority()
+  claim any site in 0..a.answered.size { a.answered[site] and b.answered[site] }
+
+  overlap(a.answered, b.answered)
+}
+
+proof fn overlap(a: [Bool], b: [Bool]) {
+  require a.size == b.size
+  claim if a.count(has_answered => has_answered) + b.count(has_answered => has_answered) > a.size {
+    any site in 0..a.size { a[site] and b[site] }
+  }
+
+  if a.size > 0 { overlap(a[..a.size - 1], b[..b.size - 1]) }
+}
 
 expect [1, 2, 3, 4, 5].map(size => majority_of(size)) == [1, 2, 2, 3, 3]
 
