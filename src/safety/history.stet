@@ -1,0 +1,243 @@
+// What's true of the messages that sites have sent, and why that allows only one outcome. Nothing
+// here is compiled. `sent` is every message so far, whether or not it arrived.
+import ../messages { Attempt, Body, Direction, Message, Stamp, is_as_late }
+import ../site { Election, Proposal, coordinator, first_attempt }
+import ../tally { SiteId, majorities_overlap }
+
+pub spec fn has_said(sent: [Message], site: Int, body: Body) -> Bool {
+  any message in sent { message.from == site and message.body == body }
+}
+
+pub spec fn was_proposed(sent: [Message], stamp: Stamp) -> Bool {
+  any message in sent { message.body == :proposal(stamp) }
+}
+
+pub spec fn was_vetoed(sent: [Message]) -> Bool {
+  any message in sent { message.body is :veto }
+}
+
+// A stamp that's reported in an attempt comes from an earlier attempt's proposal.
+pub spec fn is_from_before(sent: [Message], reported: Stamp?, attempt: Attempt) -> Bool {
+  if reported is some(stamp) { was_proposed(sent, stamp) and stamp.attempt < attempt } else { true }
+}
+
+// Whether this is a site's report to a candidate, and its stamp is no later than the election's.
+pub spec fn is_backing(message: Message, candidate: SiteId, election: Election) -> Bool {
+  message.to == :only(candidate)
+    and message.body is :report(attempt, reported)
+    and attempt == election.attempt
+    and is_as_late(election.latest, reported)
+}
+
+// Whether a candidate's record of an election matches what was sent.
+pub spec fn is_true_election(
+  sent: [Message],
+  site_count: Int,
+  candidate: SiteId,
+  election: Election,
+) -> Bool {
+  election.attempt > first_attempt
+    and election.backers.answered.size == site_count
+    and is_from_before(sent, election.latest, election.attempt)
+    and every site in 0..site_count {
+      if election.backers.answered[site] {
+        any message in sent {
+          message.from == site and is_backing(message, candidate, election)
+        }
+      }
+    }
+}
+
+// Whether a leader's record of a proposal matches what was sent.
+pub spec fn is_true_proposal(sent: [Message], site_count: Int, proposal: Proposal) -> Bool {
+  was_proposed(sent, proposal.stamp)
+    and proposal.acknowledged.answered.size == site_count
+    and every site in 0..site_count {
+      if proposal.acknowledged.answered[site] {
+        has_said(sent, site, :acknowledgment(proposal.stamp.attempt))
+      }
+    }
+}
+
+// Whether a majority elected this leader, and the stamp follows the latest that they reported.
+pub spec fn gives_mandate(
+  sent: [Message],
+  site_count: Int,
+  leader: SiteId,
+  election: Election,
+  stamp: Stamp,
+) -> Bool {
+  is_true_election(sent, site_count, leader, election)
+    and election.backers.is_majority()
+    and stamp.attempt == election.attempt
+    and stamp.direction == if election.latest is some(latest) { latest.direction } else { :abort }
+}
+
+pub spec fn may_propose(sent: [Message], site_count: Int, leader: SiteId, stamp: Stamp) -> Bool {
+  if stamp.attempt == first_attempt {
+    leader == coordinator
+      and stamp.direction is :commit
+      and every site in 0..site_count { has_said(sent, site, :yes_vote) }
+  } else {
+    any election: Election { gives_mandate(sent, site_count, leader, election, stamp) }
+  }
+}
+
+// Whether a majority has entered the tentative state that this proposal asks for.
+pub spec fn is_carried(sent: [Message], site_count: Int, proposal: Proposal) -> Bool {
+  is_true_proposal(sent, site_count, proposal) and proposal.acknowledged.is_majority()
+}
+
+pub spec fn may_decide(sent: [Message], site_count: Int, direction: Direction) -> Bool {
+  (direction is :abort and was_vetoed(sent)) or any proposal: Proposal {
+    is_carried(sent, site_count, proposal) and proposal.stamp.direction == direction
+  }
+}
+
+// Whether other messages gave the sender the right to send this one.
+pub spec fn is_justified(sent: [Message], site_count: Int, message: Message) -> Bool {
+  message.from < site_count and match message.body {
+    :report(attempt, reported) => is_from_before(sent, reported, attempt)
+    :proposal(stamp) => may_propose(sent, site_count, message.from, stamp)
+    :outcome(direction) => may_decide(sent, site_count, direction)
+    else => true
+  }
+}
+
+// Whether one site would go back on its word by sending both of these, in either order.
+pub spec fn contradicts(a: Message, b: Message) -> Bool {
+  a.from == b.from and match (a.body, b.body) {
+    (:report(attempt, _), :report(other, _)) => attempt == other and a.to != b.to
+    (:report(attempt, reported), :acknowledgment(earlier)) =>
+      earlier < attempt and not (reported is some(stamp) and stamp.attempt >= earlier)
+    (:proposal(stamp), :proposal(other)) => stamp.attempt == other.attempt and stamp != other
+    (:veto, :yes_vote) => a.from != coordinator
+    (:veto, :proposal(stamp)) => stamp.attempt == first_attempt
+    else => false
+  }
+}
+
+pub spec fn is_lawful(sent: [Message], site_count: Int) -> Bool {
+  (every message in sent { is_justified(sent, site_count, message) }) and every a in sent {
+    every b in sent { not contradicts(a, b) }
+  }
+}
+
+// The main theorem.
+pub proof fn only_one_outcome(sent: [Message], site_count: Int) {
+  require is_lawful(sent, site_count)
+  claim not (may_decide(sent, site_count, :commit) and may_decide(sent, site_count, :abort))
+
+  if may_decide(sent, site_count, :commit) { commit_needs_every_vote(sent, site_count) }
+  prove every a: Proposal {
+    every b: Proposal {
+      if is_carried(sent, site_count, a)
+          and is_carried(sent, site_count, b)
+          and a.stamp.attempt <= b.stamp.attempt {
+        a.stamp.direction == b.stamp.direction
+      }
+    }
+  } by {
+    later_attempts_follow(sent, site_count, a, b.stamp)
+  }
+}
+
+pub proof fn commit_needs_every_vote(sent: [Message], site_count: Int) {
+  require is_lawful(sent, site_count), may_decide(sent, site_count, :commit)
+  claim every site in 0..site_count { has_said(sent, site, :yes_vote) }
+  claim not was_vetoed(sent)
+
+  spec first = Stamp { direction: :commit, attempt: first_attempt }
+  prove every proposal: Proposal {
+    if is_carried(sent, site_count, proposal) and proposal.stamp.direction is :commit {
+      was_proposed(sent, first)
+    }
+  } by {
+    commit_goes_back_to_coordinator(sent, site_count, proposal.stamp)
+  }
+
+  prove was_proposed(sent, first)
+  prove may_propose(sent, site_count, leader_of(sent, first), first)
+  prove has_said(sent, coordinator, :proposal(first))
+  prove every message in sent { message.body is not :veto } by {
+    prove is_justified(sent, site_count, message)
+    prove has_said(sent, message.from, :yes_vote)
+    cases message.from == coordinator
+  }
+}
+
+proof fn commit_goes_back_to_coordinator(sent: [Message], site_count: Int, stamp: Stamp) {
+  require is_lawful(sent, site_count), was_proposed(sent, stamp), stamp.direction is :commit
+  claim was_proposed(sent, Stamp { direction: :commit, attempt: first_attempt })
+  decreases max(stamp.attempt, 0)
+
+  if stamp.attempt == first_attempt { return }
+  spec leader = leader_of(sent, stamp)
+  prove may_propose(sent, site_count, leader, stamp)
+  prove every election: Election {
+    if gives_mandate(sent, site_count, leader, election, stamp) {
+      was_proposed(sent, Stamp { direction: :commit, attempt: first_attempt })
+    }
+  } by {
+    if election.latest is some(latest) { commit_goes_back_to_coordinator(sent, site_count, latest) }
+  }
+}
+
+spec fn leader_of(sent: [Message], stamp: Stamp) -> SiteId {
+  claim if was_proposed(sent, stamp) {
+    any message in sent { message.from == result and message.body == :proposal(stamp) }
+  }
+
+  sent.first_where(message => message.body == :proposal(stamp))?.from else coordinator
+}
+
+// Once a majority has stamped a direction, no attempt from then on proposes the other. The later
+// attempt's backers include one of that majority, so the latest stamp that they report is no older
+// than the carried one, and by induction it points the same way.
+proof fn later_attempts_follow(sent: [Message], site_count: Int, carried: Proposal, stamp: Stamp) {
+  require is_lawful(sent, site_count), is_carried(sent, site_count, carried)
+  require was_proposed(sent, stamp), carried.stamp.attempt <= stamp.attempt
+  claim stamp.direction == carried.stamp.direction
+  decreases stamp.attempt - carried.stamp.attempt
+
+  if stamp.attempt == carried.stamp.attempt {
+    one_proposal_for_each_attempt(sent, site_count, carried.stamp, stamp)
+    return
+  }
+
+  spec leader = leader_of(sent, stamp)
+  prove may_propose(sent, site_count, leader_of(sent, carried.stamp), carried.stamp)
+  prove may_propose(sent, site_count, leader, stamp)
+  prove every election: Election {
+    if gives_mandate(sent, site_count, leader, election, stamp) {
+      stamp.direction == carried.stamp.direction
+    }
+  } by {
+    majorities_overlap(election.backers, carried.acknowledged)
+    prove is_as_late(election.latest, carried.stamp)
+    if election.latest is some(latest) { later_attempts_follow(sent, site_count, carried, latest) }
+  }
+}
+
+// Two majorities have a backer in common, so they elected the same leader.
+proof fn one_proposal_for_each_attempt(sent: [Message], site_count: Int, a: Stamp, b: Stamp) {
+  require is_lawful(sent, site_count), was_proposed(sent, a), was_proposed(sent, b)
+  require a.attempt == b.attempt
+  claim a == b
+
+  spec leader_a = leader_of(sent, a)
+  spec leader_b = leader_of(sent, b)
+  prove may_propose(sent, site_count, leader_a, a) and may_propose(sent, site_count, leader_b, b)
+  prove every first: Election {
+    every second: Election {
+      if gives_mandate(sent, site_count, leader_a, first, a)
+          and gives_mandate(sent, site_count, leader_b, second, b) {
+        leader_a == leader_b
+      }
+    }
+  } by {
+    majorities_overlap(first.backers, second.backers)
+  }
+
+  prove leader_a == leader_b
+}
