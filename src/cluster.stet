@@ -1,16 +1,64 @@
 // All the sites of one transaction, and the messages between them. The caller plays the network: it
 // may deliver a message late, out of order, twice or never.
-import ./messages { Message }
-import ./site { Site, Vote, vote_request }
+import ./messages { Direction, Message }
+import ./safety/conduct { good_conduct_keeps_consistency, is_consistent, with_response }
+import ./safety/history { commit_needs_every_vote, is_carried, only_one_outcome }
+import ./safety/steps
+import ./site { Proposal, Site, Vote, vote_request }
 import ./tally { SiteId }
 
-pub type Cluster { pub readonly sites: List<Site>, pub readonly in_flight: List<Message> }
+pub type Cluster {
+  pub readonly sites: List<Site>,
+  pub readonly in_flight: List<Message>,
+  sent: ProofOnly<List<Message>>,  // Every message so far.
+}
+  claim is_consistent(@sites, @sent)
+  claim every message in @in_flight { @sent.has(message) }
+
+  // No event changes a vote, or takes back a decision.
+  claim every method {
+    @sites.size == (old @sites).size and every id, before in old @sites {
+      @sites[id].vote == before.vote
+        and (before.decision() is none or @sites[id].decision() == before.decision())
+    }
+  }
+
+// No two sites ever reach opposite final decisions.
+pub proof fn sites_agree(cluster: Cluster) {
+  claim not (cluster.has_decided(:commit) and cluster.has_decided(:abort))
+
+  only_one_outcome(cluster.sent, cluster.sites.size)
+}
+
+// One no vote rules out a commit.
+pub proof fn commit_is_unanimous(cluster: Cluster) {
+  require cluster.has_decided(:commit)
+  claim every site in cluster.sites { site.vote is :yes }
+
+  commit_needs_every_vote(cluster.sent, cluster.sites.size)
+}
+
+// Nothing commits until a majority has acknowledged a proposal of commit.
+pub proof fn commit_has_a_majority(cluster: Cluster) {
+  require cluster.has_decided(:commit)
+  claim any proposal: Proposal {
+    proposal.stamp.direction is :commit and is_carried(cluster.sent, cluster.sites.size, proposal)
+  }
+}
+
+spec fn Cluster.has_decided(self, direction: Direction) -> Bool {
+  any site in @sites {
+    site.state is :decided(decision, _) and decision == direction
+  }
+}
 
 pub fn Cluster.new(votes: [Vote]) -> Cluster {
   require votes.size > 0
+  claim result.sites.size == votes.size
+    and every id, vote in votes { result.sites[id].vote == vote }
 
   sites = List.filled_by(votes.size, id => Site(id, votes.size, votes[id]))
-  Cluster { sites, in_flight: [vote_request()] }
+  Cluster { sites, in_flight: [vote_request()], sent: proof_only([vote_request()]) }
 }
 
 // Hands a message to one of its recipients, and returns what that site sent in response. The
@@ -18,7 +66,9 @@ pub fn Cluster.new(votes: [Vote]) -> Cluster {
 pub fn Cluster.deliver(edit self, position: Size, to: SiteId) -> Message? {
   require position < @in_flight.size, to < @sites.size, @in_flight[position].is_for(to)
 
-  response = @sites[to].receive(@in_flight[position])
+  response = steps.receive(edit @sites[to], @in_flight[position], @sent)
+  proof good_conduct_keeps_consistency(old @sites, @sent, @sites[to], response)
+  @sent = proof_only(with_response(@sent, response))
   if response is some(message) { @in_flight.push(message) }
   response
 }
@@ -27,7 +77,9 @@ pub fn Cluster.deliver(edit self, position: Size, to: SiteId) -> Message? {
 pub fn Cluster.time_out(edit self, id: SiteId) -> Message? {
   require id < @sites.size
 
-  response = @sites[id].time_out()
+  response = steps.time_out(edit @sites[id], @sent)
+  proof good_conduct_keeps_consistency(old @sites, @sent, @sites[id], response)
+  @sent = proof_only(with_response(@sent, response))
   if response is some(message) { @in_flight.push(message) }
   response
 }

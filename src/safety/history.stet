@@ -97,7 +97,7 @@ pub spec fn may_decide(sent: [Message], site_count: Int, direction: Direction) -
 // Whether other messages gave the sender the right to send this one.
 pub spec fn is_justified(sent: [Message], site_count: Int, message: Message) -> Bool {
   message.from < site_count and match message.body {
-    :report(attempt, reported) => is_from_before(sent, reported, attempt)
+    :report(attempt, reported) => message.to is :only(_) and is_from_before(sent, reported, attempt)
     :proposal(stamp) => may_propose(sent, site_count, message.from, stamp)
     :outcome(direction) => may_decide(sent, site_count, direction)
     else => true

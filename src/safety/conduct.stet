@@ -1,0 +1,162 @@
+// Ties each site's state to the messages that have been sent, so that following the rules keeps the
+// history lawful. Nothing here is compiled.
+import ../messages { Direction, Message, Stamp }
+import ../site { Election, Proposal, Site, coordinator, first_attempt }
+import ../tally { SiteId }
+import ./history {
+  contradicts, gives_mandate, has_said, is_carried, is_justified, is_lawful, is_true_election,
+  is_true_proposal, may_decide, may_propose, was_proposed,
+}
+
+// Whether all that a site believes is borne out by messages.
+pub spec fn is_grounded(site: Site, sent: [Message]) -> Bool {
+  site.id < site.site_count
+    and site.joined >= first_attempt
+    and site.last_stood >= first_attempt
+    and is_state_grounded(site, sent)
+    and is_role_grounded(site, sent)
+}
+
+pub spec fn is_state_grounded(site: Site, sent: [Message]) -> Bool {
+  match site.state {
+    :not_voted | :voted_yes => true
+    :tentative(stamp) => was_proposed(sent, stamp) and stamp.attempt <= site.joined
+    :decided(direction, _) => may_decide(sent, site.site_count, direction)
+  }
+}
+
+pub spec fn is_role_grounded(site: Site, sent: [Message]) -> Bool {
+  match site.role {
+    :idle | :following(_) | :calling_roll(_) => true
+    :collecting_votes(votes) => site.id == coordinator
+      and votes.answered.size == site.site_count
+      and every voter in 0..site.site_count {
+        if votes.answered[voter] { has_said(sent, voter, :yes_vote) }
+      }
+    :standing(election) => election.attempt == site.last_stood
+      and is_true_election(sent, site.site_count, site.id, election)
+    :proposing(proposal) => is_true_proposal(sent, site.site_count, proposal)
+  }
+}
+
+// Whether a site's state will stop it from contradicting this message, if it's the sender.
+pub spec fn remembers(site: Site, message: Message) -> Bool {
+  message.from != site.id or match message.body {
+    :yes_vote => site.vote is :yes and site.state is not :not_voted
+    :veto => site.state is :decided(_, _)
+    :report(attempt, _) => attempt <= site.joined
+    :acknowledgment(attempt) => attempt <= site.joined and match site.state {
+      :not_voted | :voted_yes => false
+      :tentative(stamp) => attempt <= stamp.attempt
+      :decided(_, _) => true
+    }
+    :proposal(stamp) => stamp.attempt <= site.last_stood and match site.role {
+      :collecting_votes(_) => false
+      :standing(election) => stamp.attempt < election.attempt
+      else => true
+    }
+    else => true
+  }
+}
+
+pub spec fn is_in_step(site: Site, sent: [Message]) -> Bool {
+  is_grounded(site, sent) and every message in sent { remembers(site, message) }
+}
+
+// What holds between any two events.
+pub spec fn is_consistent(sites: [Site], sent: [Message]) -> Bool {
+  is_lawful(sent, sites.size) and every id, site in sites {
+    site.id == id and site.site_count == sites.size and is_in_step(site, sent)
+  }
+}
+
+pub spec fn with_response(sent: [Message], response: Message?) -> [Message] {
+  if response is some(message) { sent + [message] } else { sent }
+}
+
+// What a site has to do with an event, for the cluster to stay consistent.
+pub spec fn is_good_conduct(
+  before: Site,
+  after: Site,
+  response: Message?,
+  sent: [Message],
+) -> Bool {
+  after.id == before.id
+    and after.site_count == before.site_count
+    and after.vote == before.vote
+    and is_grounded(after, with_response(sent, response))
+    and (every earlier in sent { remembers(after, earlier) })
+    and if response is some(message) {
+      message.from == before.id
+        and remembers(after, message)
+        and is_justified(sent, before.site_count, message)
+        and every earlier in sent {
+          not contradicts(earlier, message) and not contradicts(message, earlier)
+        }
+    } else {
+      true
+    }
+}
+
+pub proof fn good_conduct_keeps_consistency(
+  sites: [Site],
+  sent: [Message],
+  after: Site,
+  response: Message?,
+) {
+  require is_consistent(sites, sent), after.id < sites.size
+  require is_good_conduct(sites[after.id], after, response, sent)
+  claim is_consistent(sites.with_item_at(after.id, after), with_response(sent, response))
+
+  message = response else return
+  prove every earlier in sent + [message] {
+    is_justified(sent + [message], sites.size, earlier)
+  } by {
+    stays_justified(sent, message, sites.size, earlier)
+  }
+
+  prove is_lawful(sent + [message], sites.size)
+  prove every site in sites { is_grounded(site, sent + [message]) } by {
+    stays_grounded(sent, message, site)
+  }
+}
+
+proof fn stays_justified(sent: [Message], new: Message, site_count: Int, message: Message) {
+  require is_justified(sent, site_count, message)
+  claim is_justified(sent + [new], site_count, message)
+
+  if message.body is :outcome(direction) {
+    decision_stays_allowed(sent, new, site_count, direction)
+  }
+
+  if message.body is :proposal(stamp) {
+    prove every election: Election {
+      if gives_mandate(sent, site_count, message.from, election, stamp) {
+        gives_mandate(sent + [new], site_count, message.from, election, stamp)
+      }
+    }
+  }
+}
+
+pub proof fn stays_grounded(sent: [Message], new: Message, site: Site) {
+  require is_grounded(site, sent)
+  claim is_grounded(site, sent + [new])
+
+  if site.state is :decided(direction, _) {
+    decision_stays_allowed(sent, new, site.site_count, direction)
+  }
+}
+
+pub proof fn decision_stays_allowed(
+  sent: [Message],
+  new: Message,
+  site_count: Int,
+  direction: Direction,
+) {
+  require may_decide(sent, site_count, direction)
+  claim may_decide(sent + [new], site_count, direction)
+
+  prove every proposal: Proposal {
+    if is_carried(sent, site_count, proposal) { is_carried(sent + [new], site_count, proposal) }
+  }
+}
