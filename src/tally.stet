@@ -38,17 +38,6 @@ pub fn Tally.is_everyone(self) -> Bool {
 pub proof fn majorities_overlap(a: Tally, b: Tally) {
   require a.answered.size == b.answered.size, a.is_majority(), b.is_majority()
   claim any site in 0..a.answered.size { a.answered[site] and b.answered[site] }
-
-  overlap(a.answered, b.answered)
-}
-
-proof fn overlap(a: [Bool], b: [Bool]) {
-  require a.size == b.size
-  claim if a.count(has_answered => has_answered) + b.count(has_answered => has_answered) > a.size {
-    any site in 0..a.size { a[site] and b[site] }
-  }
-
-  if a.size > 0 { overlap(a[..a.size - 1], b[..b.size - 1]) }
 }
 
 expect [1, 2, 3, 4, 5].map(size => majority_of(size)) == [1, 2, 2, 3, 3]

@@ -1,11 +1,10 @@
 // Ties each site's state to the messages that have been sent, so that following the rules keeps the
 // history lawful. Nothing here is compiled.
-import ../messages { Direction, Message, Stamp }
-import ../site { Election, Proposal, Site, coordinator, first_attempt }
-import ../tally { SiteId }
+import ../messages { Message }
+import ../site { Site, coordinator, first_attempt }
 import ./history {
-  contradicts, gives_mandate, has_said, is_carried, is_justified, is_lawful, is_true_election,
-  is_true_proposal, may_decide, may_propose, was_proposed,
+  contradicts, has_said, is_justified, is_lawful, is_true_election, is_true_proposal, may_decide,
+  was_proposed,
 }
 
 // Whether all that a site believes is borne out by messages.
@@ -109,54 +108,5 @@ pub proof fn good_conduct_keeps_consistency(
   claim is_consistent(sites.with_item_at(after.id, after), with_response(sent, response))
 
   message = response else return
-  prove every earlier in sent + [message] {
-    is_justified(sent + [message], sites.size, earlier)
-  } by {
-    stays_justified(sent, message, sites.size, earlier)
-  }
-
-  prove is_lawful(sent + [message], sites.size)
-  prove every site in sites { is_grounded(site, sent + [message]) } by {
-    stays_grounded(sent, message, site)
-  }
-}
-
-proof fn stays_justified(sent: [Message], new: Message, site_count: Int, message: Message) {
-  require is_justified(sent, site_count, message)
-  claim is_justified(sent + [new], site_count, message)
-
-  if message.body is :outcome(direction) {
-    decision_stays_allowed(sent, new, site_count, direction)
-  }
-
-  if message.body is :proposal(stamp) {
-    prove every election: Election {
-      if gives_mandate(sent, site_count, message.from, election, stamp) {
-        gives_mandate(sent + [new], site_count, message.from, election, stamp)
-      }
-    }
-  }
-}
-
-pub proof fn stays_grounded(sent: [Message], new: Message, site: Site) {
-  require is_grounded(site, sent)
-  claim is_grounded(site, sent + [new])
-
-  if site.state is :decided(direction, _) {
-    decision_stays_allowed(sent, new, site.site_count, direction)
-  }
-}
-
-pub proof fn decision_stays_allowed(
-  sent: [Message],
-  new: Message,
-  site_count: Int,
-  direction: Direction,
-) {
-  require may_decide(sent, site_count, direction)
-  claim may_decide(sent + [new], site_count, direction)
-
-  prove every proposal: Proposal {
-    if is_carried(sent, site_count, proposal) { is_carried(sent + [new], site_count, proposal) }
-  }
+  prove every earlier in sent + [message] { is_justified(sent + [message], sites.size, earlier) }
 }

@@ -123,7 +123,7 @@ pub spec fn is_lawful(sent: [Message], site_count: Int) -> Bool {
   }
 }
 
-// The main theorem.
+// Commit and abort are never both allowed.
 pub proof fn only_one_outcome(sent: [Message], site_count: Int) {
   require is_lawful(sent, site_count)
   claim not (may_decide(sent, site_count, :commit) and may_decide(sent, site_count, :abort))
@@ -156,13 +156,8 @@ pub proof fn commit_needs_every_vote(sent: [Message], site_count: Int) {
     commit_goes_back_to_coordinator(sent, site_count, proposal.stamp)
   }
 
-  prove was_proposed(sent, first)
-  prove may_propose(sent, site_count, leader_of(sent, first), first)
-  prove has_said(sent, coordinator, :proposal(first))
   prove every message in sent { message.body is not :veto } by {
     prove is_justified(sent, site_count, message)
-    prove has_said(sent, message.from, :yes_vote)
-    cases message.from == coordinator
   }
 }
 
@@ -173,7 +168,6 @@ proof fn commit_goes_back_to_coordinator(sent: [Message], site_count: Int, stamp
 
   if stamp.attempt == first_attempt { return }
   spec leader = leader_of(sent, stamp)
-  prove may_propose(sent, site_count, leader, stamp)
   prove every election: Election {
     if gives_mandate(sent, site_count, leader, election, stamp) {
       was_proposed(sent, Stamp { direction: :commit, attempt: first_attempt })
@@ -206,14 +200,14 @@ proof fn later_attempts_follow(sent: [Message], site_count: Int, carried: Propos
   }
 
   spec leader = leader_of(sent, stamp)
-  prove may_propose(sent, site_count, leader_of(sent, carried.stamp), carried.stamp)
-  prove may_propose(sent, site_count, leader, stamp)
   prove every election: Election {
     if gives_mandate(sent, site_count, leader, election, stamp) {
       stamp.direction == carried.stamp.direction
     }
   } by {
     majorities_overlap(election.backers, carried.acknowledged)
+
+    // The site in common acknowledged before it reported, or it would have refused to.
     prove is_as_late(election.latest, carried.stamp)
     if election.latest is some(latest) { later_attempts_follow(sent, site_count, carried, latest) }
   }
@@ -227,7 +221,6 @@ proof fn one_proposal_for_each_attempt(sent: [Message], site_count: Int, a: Stam
 
   spec leader_a = leader_of(sent, a)
   spec leader_b = leader_of(sent, b)
-  prove may_propose(sent, site_count, leader_a, a) and may_propose(sent, site_count, leader_b, b)
   prove every first: Election {
     every second: Election {
       if gives_mandate(sent, site_count, leader_a, first, a)
@@ -238,6 +231,4 @@ proof fn one_proposal_for_each_attempt(sent: [Message], site_count: Int, a: Stam
   } by {
     majorities_overlap(first.backers, second.backers)
   }
-
-  prove leader_a == leader_b
 }

@@ -1,8 +1,8 @@
 // A site's own methods, each with the proof that it's good conduct.
 import ../messages { Message }
 import ../site { Site }
-import ./conduct { is_good_conduct, is_in_step, stays_grounded, decision_stays_allowed }
-import ./history { is_justified, is_lawful }
+import ./conduct { is_good_conduct, is_in_step }
+import ./history { is_lawful }
 
 pub fn receive(edit site: Site, message: Message, sent: ProofOnly<List<Message>>) -> Message? {
   proved require is_in_step(site, sent) and is_lawful(sent, site.site_count)
