@@ -86,10 +86,12 @@ test "after any loss, delay, repeat or crash, sites agree and a connected majori
 
     for _ in 0..rng.below(150) { cluster.suffer(random_mishap(edit rng)) }
 
-    // The survivors' timers run in any order, but slower than their messages.
+    // The survivors' timers run in any order, but slower than their messages. It can take two
+    // timeouts to be done with a stale election, and then one each to call the roll, stand and
+    // propose.
     var survivors = rng.sample(cluster.ids(), votes.size / 2 + 1)
     cluster.drain(survivors)
-    for _ in 0..4 {
+    for _ in 0..5 {
       rng.shuffle(edit survivors)
       for id in survivors {
         _ = cluster.time_out(id)

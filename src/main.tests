@@ -46,8 +46,9 @@ table Example  | arguments: Str              | line: Str {
   standing     | "yes,yes,yes all:2 2,3:5"   | "site 2  voted yes  waiting to be elected for attempt 2 (has 0, needs 2)"
   voting       | "yes,yes"                   | "round 1  sites 1-2 voted yes"
   proposing    | "yes,yes"                   | "round 2  site 1 proposed commit in attempt 1: every site voted yes"
-  no_attempt   | "yes,yes,yes all:2 2,3:7"   | "round 7  site 2 proposed abort in attempt 2: a majority elected it, and reported no attempt"
+  no_attempt   | "yes,yes,yes all:2 2,3:8"   | "round 8  site 2 proposed abort in attempt 2: a majority elected it, and reported no attempt"
   catching_up  | "yes,yes,yes all:3 1,2 2,3" | "round 2  site 2 answered with the outcome"
+  elected      | "yes,yes,yes all:2 2,3:7"   | "site 2  voted yes  elected for attempt 2, and waiting for any more reports"
   backing      | "yes,yes,yes all:2 2,3:6"   | "site 3  voted yes  waiting for site 2's proposal in attempt 2"
 }
 
@@ -87,11 +88,14 @@ test "each round of a recovery is told" with scenarios {
                 site 3 backed site 2 for attempt 2, reporting tentative commit (attempt 1)
                 sites 2-3 answered the roll call
                 the network lost 2 messages
-      round 7   site 2 proposed commit in attempt 2: a majority elected it, and the latest report was tentative commit (attempt 1)
-      round 8   sites 2-3 entered tentative commit (attempt 2)
-                the network lost 1 message
-      round 9   site 2 committed: a majority acknowledged attempt 2
-      round 10  site 3 committed: told by site 2
+      round 7   messages arrived, and no site had to act
+      round 8   site 2 proposed commit in attempt 2: a majority elected it, and the latest report was tentative commit (attempt 1)
+                site 3 timed out and called the roll
+      round 9   sites 2-3 entered tentative commit (attempt 2)
+                sites 2-3 answered the roll call
+                the network lost 2 messages
+      round 10  site 2 committed: a majority acknowledged attempt 2
+      round 11  site 3 committed: told by site 2
                 the network lost 1 message
 
       site 1  tentative commit (attempt 1)  down

@@ -33,6 +33,11 @@ test "the survivors commit if one of them heard the proposal, and otherwise abor
   expect decisions(all_yes(3, [phase("aaa", 2), phase(".aa")])) == [none, :abort, :abort]
 }
 
+test "a stand-in hears out every site that it can reach, and not just the first majority" {
+  cluster = all_yes(5, [phase("aaaaa", 2), phase("abbba", 1), phase(".aaaa")])
+  expect decisions(cluster) == [none, :commit, :commit, :commit, :commit]
+}
+
 test "two halves both wait, and finish when they meet again" {
   split = [phase("aaaa", 3), phase("aabb")]
   expect decisions(all_yes(4, split)) == [none, none, none, none]
@@ -46,7 +51,7 @@ test "a minority learns the outcome from any site that knows it" {
 
 // Without attempt numbers, these two sites would be stuck, though they're a majority.
 test "a tentative abort overrides a tentative commit from an earlier attempt" {
-  var cluster = all_yes(3, [phase("aaa", 2), phase("abb", 8), phase("abc", 1)])
+  var cluster = all_yes(3, [phase("aaa", 2), phase("abb", 9), phase("abc", 1)])
   expect cluster.sites.map(site => site.state)
     == [tentative(:commit, 1), tentative(:abort, 2), :voted_yes]
   _ = run_phase(edit cluster, phase("aa."))
@@ -58,7 +63,7 @@ test "recovery can be interrupted any number of times" {
   for attempt in 2..200 {
     // Two sites get as far as their stamps, and then all three crash.
     pair = ["aa.", ".aa", "a.a"][attempt % 3]
-    _ = run_phase(edit cluster, phase(pair, 7))
+    _ = run_phase(edit cluster, phase(pair, 8))
     _ = run_phase(edit cluster, phase("..."))
     expect cluster.sites.count(site => site.state == tentative(:commit, attempt)) == 2
   }

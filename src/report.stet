@@ -133,6 +133,8 @@ fn explain(site: Site) -> Text {
       some(id) if id == site.id => "heard a majority, and will stand when it times out"
       some(id) => "waiting for site {id + 1} to stand"
     }
+    :standing(election) if election.backers.is_majority() =>
+      "elected for attempt {election.attempt}, and waiting for any more reports"
     :standing(election) =>
       "waiting to be elected for attempt {election.attempt} {progress(election.backers)}"
     :proposing(proposal) => {

@@ -3,8 +3,8 @@
 //
 // The coordinator collects votes, proposes commit, and decides once a majority has acknowledged
 // that. A site that times out calls the roll. If a majority answers, the lowest-numbered site among
-// them stands for a new attempt, collects a majority's reports, and goes on as the coordinator
-// would.
+// them stands for a new attempt, collects reports until it times out again, and goes on as the
+// coordinator would.
 import ./messages { Attempt, Body, Direction, Message, Stamp, is_as_late }
 import ./tally { SiteId, Tally }
 
@@ -80,12 +80,15 @@ pub fn Site.receive(edit self, message: Message) -> Message? {
   // A candidate takes in every report for its attempt, and nothing else changes what it has heard.
   claim if old @role is :standing(election) and old @state is not :decided(_, _) {
     if message.body is :report(attempt, reported) and attempt == election.attempt {
-      takes_in(election, message.from, reported, @role, result)
+      @role is :standing(after) and takes_in(election, message.from, reported, after)
     } else {
-      (@role == old @role or @role is :idle | :following(_))
-        and result?.body is not some(:proposal(_))
+      @role == old @role or @role is :idle | :following(_)
     }
   }
+
+  // No message starts an election or ends in a stand-in's proposal. Only a timeout does.
+  claim if @role is :standing(_) { old @role is :standing(_) }
+  claim if result?.body is some(:proposal(stamp)) { stamp.attempt == first_attempt }
 
   if @state is :decided(direction, _) {
     is_request = message.body is :vote_request | :roll_call | :candidacy(_) | :proposal(_)
@@ -102,34 +105,23 @@ pub fn Site.receive(edit self, message: Message) -> Message? {
       none
     }
     :candidacy(attempt) => @back(message.from, attempt)
-    :report(attempt, stamp) => @count_report(message.from, attempt, stamp)
+    :report(attempt, stamp) => {
+      @count_report(message.from, attempt, stamp)
+      none
+    }
     :proposal(stamp) => @accept(message.from, stamp)
     :acknowledgment(attempt) => @count_acknowledgment(message.from, attempt)
     :outcome(direction) => @adopt(message.from, direction)
   }
 }
 
-// A candidate keeps the latest stamp that it has heard of, and as soon as it has a majority, it
-// proposes that stamp's direction.
-spec fn takes_in(
-  before: Election,
-  from: SiteId,
-  reported: Stamp?,
-  role: Role,
-  sent: Message?,
-) -> Bool {
-  latest = if is_as_late(before.latest, reported) { before.latest } else { reported }
-  backers = before.backers.answered.with_item_at(from, true)
-  if 2 * backers.count(has_answered => has_answered) > backers.size {
-    direction: Direction = if latest is some(stamp) { stamp.direction } else { :abort }
-    sent?.body == :proposal(Stamp { direction, attempt: before.attempt })
-  } else {
-    sent is none
-      and role is :standing(after)
-      and after.attempt == before.attempt
-      and after.latest == latest
-      and after.backers.answered == backers
-  }
+// Whether `after` has one more backer, and the latest of the stamps that have been reported.
+spec fn takes_in(before: Election, from: SiteId, reported: Stamp?, after: Election) -> Bool {
+  after.attempt == before.attempt
+    and after.backers.answered == before.backers.answered.with_item_at(from, true)
+    and (after.latest == before.latest or after.latest == reported)
+    and is_as_late(after.latest, before.latest)
+    and is_as_late(after.latest, reported)
 }
 
 // The site has heard nothing for a while. A timeout that comes too soon can only delay the
@@ -142,6 +134,14 @@ pub fn Site.time_out(edit self) -> Message? {
     election.backers.count == 0 and election.latest is none
   }
 
+  // A stand-in needs a majority, and follows the latest stamp that it has heard of.
+  claim if result?.body is some(:proposal(stamp)) {
+    old @role is :standing(election)
+      and election.backers.is_majority()
+      and stamp.attempt == election.attempt
+      and stamp.direction == if election.latest is some(latest) { latest.direction } else { :abort }
+  }
+
   if @state is :decided(_, _) { return none }
 
   // Commit hasn't been proposed, and now it can't be.
@@ -149,6 +149,13 @@ pub fn Site.time_out(edit self) -> Message? {
 
   if @role is :calling_roll(roll) and roll.nominee() == @id {
     return @stand(max(roll.highest_attempt, @last_stood) + 1)
+  }
+
+  // A stand-in doesn't act on the first majority to report, since a slower site may know of a later
+  // attempt. If none of them has a stamp, nobody has committed, and another site may have voted no.
+  if @role is :standing(election) and election.backers.is_majority() {
+    direction = election.latest?.direction else :abort
+    return @propose(Stamp { direction, attempt: election.attempt }, basis: election.latest)
   }
 
   @role = :calling_roll(RollCall { present: Tally(@site_count), highest_attempt: @joined })
@@ -201,16 +208,11 @@ fn Site.join(edit self, leader: SiteId, attempt: Attempt) {
   if leader != @id { @role = :following(leader) }
 }
 
-fn Site.count_report(edit self, from: SiteId, attempt: Attempt, reported: Stamp?) -> Message? {
-  :standing(election) = edit @role else return none
-  if attempt != election.attempt { return none }
+fn Site.count_report(edit self, from: SiteId, attempt: Attempt, reported: Stamp?) {
+  :standing(election) = edit @role else return
+  if attempt != election.attempt { return }
   election.backers.add(from)
   election.latest = later_of(election.latest, reported)
-  if not election.backers.is_majority() { return none }
-
-  // If a majority has no stamp, nobody has committed, and a site out of reach may have voted no.
-  basis = election.latest
-  @propose(Stamp { direction: basis?.direction else :abort, attempt }, basis)
 }
 
 fn later_of(known: Stamp?, reported: Stamp?) -> Stamp? {

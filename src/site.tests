@@ -21,18 +21,19 @@ fn candidate() -> Site {
 test "a stand-in follows the highest attempt, in whatever order it hears, even when outnumbered" {
   (direction, other) =
     each((Direction.commit, Direction.abort), (Direction.abort, Direction.commit))
-  highest_from = each(1..4)
+  highest_from = each(0..5)
   var site = candidate()
-  for from in 1..4 {
+  for from in 0..5 {
     stamp = if from == highest_from {
       Stamp { direction, attempt: 7 }
     } else {
       Stamp { direction: other, attempt: 6 }
     }
 
-    response = site.hear(from, :report(8, stamp))
-    expect response == if from < 3 { none } else { :proposal(Stamp { direction, attempt: 8 }) }
+    expect site.hear(from, :report(8, stamp)) is none
   }
+
+  expect site.time_out()?.body == :proposal(Stamp { direction, attempt: 8 })
 }
 
 test "a stand-in proposes abort if nobody reports an attempt, and ignores stale or repeated reports" {
@@ -41,7 +42,10 @@ test "a stand-in proposes abort if nobody reports an attempt, and ignores stale 
     expect site.hear(from, :report(attempt, none)) is none
   }
 
-  expect site.hear(4, :report(8, none)) == :proposal(Stamp { direction: :abort, attempt: 8 })
+  var unelected = copy site
+  expect unelected.time_out()?.body == :roll_call
+  expect site.hear(4, :report(8, none)) is none
+  expect site.time_out()?.body == :proposal(Stamp { direction: :abort, attempt: 8 })
 }
 
 test "a site doesn't stand without a majority, or if a lower-numbered site answered" {

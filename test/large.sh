@@ -9,11 +9,11 @@ expect_line() {
 # Of 1,001 sites, 500 have to wait and 501 can finish.
 votes=yes
 for _ in $(seq 1000); do votes=$votes,yes; done
-"$PROGRAM" "$votes" all:3 2-1001:7 3-1001:7 1-500/501-1001 > out
+"$PROGRAM" "$votes" all:3 2-1001:8 3-1001:7 1-500/501-1001 > out
 expect_line 'Result: sites 501-1001 committed; sites 1-500 undecided.'
 
 # Ten thousand stand-ins each crash just before they can decide.
-phases=$(for _ in $(seq 5000); do echo none 1,2:7 none 2,3:7; done)
+phases=$(for _ in $(seq 5000); do echo none 1,2:8 none 2,3:8; done)
 "$PROGRAM" --quiet yes,yes,yes all:3 $phases none all > out
 expect_line '  site 1  committed  a majority acknowledged attempt 10002'
 expect_line 'Result: sites 1-3 committed.'
