@@ -20,3 +20,13 @@
 5. Nothing commits until a majority has been in tentative commit in the same attempt.
 6. A majority that stays connected, with messages arriving, reaches a decision, however often
    recovery was interrupted before.
+
+## Other rules that a user would notice
+- A majority is more than half of all the sites, including those that are down.
+- A site that goes down keeps its state and its attempt numbers, and forgets what it was counting.
+- A message arrives only if its sender and recipient are up and in the same group in the round after
+  it was sent. Otherwise it's lost for good.
+- A site's message to itself takes a round too, so a leader stamps its own proposal with the others.
+- Timers are shared: no site times out while any message is in flight, even in another group.
+- A candidate listens for reports until it times out, even if it already has a majority.
+- A phase with `:N` ends sooner if every running site has decided or can't find a majority.
