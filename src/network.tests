@@ -106,7 +106,7 @@ test "from every state that three sites reach in three attempts, they agree and 
   var pending: List<Cluster> = [Cluster(votes)]
   var seen = Set<(List<Site>, List<Message>)>()
   while pending.pop() is some(before) {
-    for groups in ["aaa", "aab", "aba", "abb"] { expect_settles(before, groups) }
+    for groups in splits_of_three { expect_settles(before, groups) }
     for groups in splits_of_three {
       var after = copy before
       _ = run_phase(edit after, phase(groups, 1))
