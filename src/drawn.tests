@@ -18,10 +18,29 @@ pub fn draw_run(edit rng: random.Rng) -> Run {
   Run { votes, phases }
 }
 
-pub fn draw_phase(edit rng: random.Rng, site_count: Size) -> Phase {
+fn draw_phase(edit rng: random.Rng, site_count: Size) -> Phase {
   groups: List<Size?> = [0, 0, 0, 0, 0, 0, 1, 1, 2, none, none]
   Phase {
     group_of: List.filled_by(site_count, _ => groups[rng.below(groups.size)]),
     max_rounds: if rng.below(10) == 0 { none } else { rng.below(9) },
   }
+}
+
+// The command line that asks for this run.
+pub fn Run.arguments(self) -> Text {
+  var words = @votes.map(vote => vote.name).join(",")
+  for phase in @phases {
+    groups = groups_in(phase).map(group => group.map(number => "{number}").join(","))
+    words.add(if groups.is_empty() { " none" } else { " {groups.join("/")}" })
+    if phase.max_rounds is some(limit) { words.add(":{limit}") }
+  }
+
+  words
+}
+
+// The running sites of each group, numbered from 1. The group with the lowest site is first.
+pub fn groups_in(phase: Phase) -> List<List<Int>> {
+  numbers = List.filled_by(phase.group_of.size, id => Int(id) + 1)
+  groups = [0, 1, 2].map(group => numbers.filter(number => phase.group_of[number - 1] == group))
+  groups.filter(group => not group.is_empty()).sorted()
 }

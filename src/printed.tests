@@ -1,0 +1,198 @@
+// Runs the real main on drawn command lines, and holds all that it prints to what the sites did in
+// the plain network. The words are written out again here, so that a slip in report.stet shows.
+import random
+import server/scenarios { run_command }
+import ./drawn { Run, draw_run, groups_in }
+import ./main { with_tool }
+import ./messages { Stamp }
+import ./network { Phase }
+import ./plain { Event, PlainNetwork, PlainRound }
+import ./site { Site }
+import ./tally { Tally }
+import ./transcript { PrintedRound, PrintedSite, Said, Transcript, read_sentence, read_transcript }
+
+fn print(arguments: Str) -> Transcript {
+  outcome = run_command(arguments)
+  expect outcome.exit_code == 0 and outcome.stderr == ""
+  read_transcript(outcome.stdout)
+}
+
+test "the states, the rounds and the result that are printed are what the sites did" (seed: u32)
+    with scenarios {
+  var rng = random.new(seed)
+  with_tool(() => for _ in 0..5 { expect_faithful(draw_run(edit rng)) })
+}
+
+fn expect_faithful(run: Run) {
+  transcript = print(run.arguments())
+  votes = run.votes.map(vote => if vote is :yes { "yes" } else { "no" }).join(", ")
+  majority = "{run.votes.size / 2 + 1} of {run.votes.size}"
+  expect transcript.introduction
+    == "Votes: {votes}. Site 1 coordinates, and a majority is {majority}."
+  expect transcript.phases.size == run.phases.size
+
+  var plain = PlainNetwork(run.votes)
+  for index, phase in run.phases {
+    printed = transcript.phases[index]
+    expect printed.groups.map(group => read_sentence(group)) == heading_for(phase)
+    rounds = plain.run(phase)
+    expect printed.rounds.size == rounds.size
+    for position, round in rounds { expect_round(printed.rounds[position], round) }
+    expect printed.sites == plain.sites.map(site => row_for(site, phase))
+  }
+
+  expect transcript.result.sorted_by(said => said.site) == plain.sites.map(site => {
+    words: Text = if site.state is :decided(_, _) { state_words(site) } else { "undecided" }
+    Said { site: site.id + 1, words }
+  })
+
+  // --quiet leaves out the rounds, and nothing else.
+  var without_rounds = copy transcript
+  for edit phase in without_rounds.phases { phase.rounds.clear() }
+  expect print("--quiet {run.arguments()}") == without_rounds
+}
+
+fn heading_for(phase: Phase) -> List<List<Said>> {
+  var parts = groups_in(phase).map(group => {
+    group.map(site => Said { site, words: if group.size == 1 { "alone" } else { "together" } })
+  })
+
+  var down = List<Said>()
+  for id, group in phase.group_of {
+    if group is none { down.push(Said { site: id + 1, words: "down" }) }
+  }
+
+  if not down.is_empty() { parts.push(down) }
+  parts
+}
+
+fn expect_round(printed: PrintedRound, round: PlainRound) {
+  acts = Set.of(round.events.filter_map(event => {
+    Said { site: event.after.id + 1, words: try act_words(event) }
+  }))
+
+  expect Set.of(printed.acts) == acts and printed.acts.size == acts.size
+
+  notes: List<Text> = match round.lost {
+    0 if acts.is_empty() => ["messages arrived, and no site had to act"]
+    0 => []
+    1 => ["the network lost 1 message"]
+    else => ["the network lost {round.lost} messages"]
+  }
+
+  expect printed.notes == notes
+}
+
+// The program goes by the message that a site sent. This goes by how the site changed, if it did.
+fn act_words(event: Event) -> Text? {
+  Event { before, after, sent } = event
+  if before.state is :decided(_, _) { return sent.map(_ => "answered with the outcome") }
+  if after.state is :decided(_, _) { return "{state_words(after)}: {reason_words(after)}" }
+  if after.state != before.state {
+    return if after.state is :voted_yes { "voted yes" } else { "entered {state_words(after)}" }
+  }
+
+  if after.last_stood != before.last_stood {
+    return "stood for election in attempt {after.last_stood}"
+  }
+
+  message = try sent
+  if after.joined != before.joined and message.to is :only(candidate) {
+    reported: Text = if after.state is :tentative(_) {
+      state_words(after)
+    } else {
+      "no tentative state"
+    }
+
+    return "backed site {candidate + 1} for attempt {after.joined}, reporting {reported}"
+  }
+
+  match (before.role, after.role) {
+    _ if message.to is :only(_) => "answered the roll call"
+    (:collecting_votes(_), :proposing(_)) => "proposed commit in attempt 1: every site voted yes"
+    (:standing(election), :proposing(_)) => {
+      direction = election.latest?.direction.name else "abort"
+      basis = election.latest.map(stamp => "the latest report was {stamp_words(stamp)}")
+        else "reported no attempt"
+      "proposed {direction} in attempt {election.attempt}: a majority elected it, and {basis}"
+    }
+    else => "timed out and called the roll"
+  }
+}
+
+fn row_for(site: Site, phase: Phase) -> PrintedSite {
+  reason: Text = if phase.group_of[site.id] is none { "down" } else { reason_words(site) }
+  PrintedSite { state: state_words(site), reason }
+}
+
+fn state_words(site: Site) -> Text {
+  match site.state {
+    :not_voted => "not voted"
+    :voted_yes => "voted yes"
+    :tentative(stamp) => stamp_words(stamp)
+    :decided(:commit, _) => "committed"
+    :decided(:abort, _) => "aborted"
+  }
+}
+
+fn stamp_words(stamp: Stamp) -> Text {
+  "tentative {if stamp.direction is :commit { "commit" } else { "abort" }} (attempt {stamp.attempt})"
+}
+
+fn reason_words(site: Site) -> Text {
+  needed = site.site_count / 2 + 1
+  match (site.state, site.role) {
+    (:decided(_, :voted_no), _) => "voted no"
+    (:decided(_, :timed_out), _) => "timed out before the voting finished"
+    (:decided(_, :majority(attempt)), _) => "a majority acknowledged attempt {attempt}"
+    (:decided(_, :told_by(id)), _) => "told by site {id + 1}"
+    (_, :idle) => "restarted, and waiting to time out"
+    (:not_voted, :following(_)) if site.joined == 1 => "waiting for the request to vote"
+    (:tentative(stamp), :following(leader)) if stamp.attempt == site.joined =>
+      "waiting for site {leader + 1}'s decision in attempt {stamp.attempt}"
+    (_, :following(leader)) => "waiting for site {leader + 1}'s proposal in attempt {site.joined}"
+    (_, :collecting_votes(votes)) => "waiting for votes from {silent_sites(votes)}"
+    (_, :calling_roll(roll)) => {
+      heard = numbers_in(roll.present, true)
+      if heard.size < needed {
+        "waiting for a majority to answer its roll call (has {heard.size}, needs {needed})"
+      } else if heard[0] == site.id + 1 {
+        "heard a majority, and will stand when it times out"
+      } else {
+        "waiting for site {heard[0]} to stand"
+      }
+    }
+    (_, :standing(election)) => {
+      heard = numbers_in(election.backers, true)
+      if heard.size < needed {
+        "waiting to be elected for attempt {election.attempt} (has {heard.size}, needs {needed})"
+      } else {
+        "elected for attempt {election.attempt}, and waiting for any more reports"
+      }
+    }
+    (_, :proposing(proposal)) => {
+      awaited =
+        "acknowledgments of {proposal.stamp.direction.name} in attempt {proposal.stamp.attempt}"
+      "waiting for {awaited} (has {numbers_in(proposal.acknowledged, true).size}, needs {needed})"
+    }
+  }
+}
+
+fn numbers_in(tally: Tally, has_answered: Bool) -> List<Int> {
+  numbers = List.filled_by(tally.answered.size, id => Int(id) + 1)
+  numbers.filter(number => tally.answered[number - 1] == has_answered)
+}
+
+fn silent_sites(votes: Tally) -> Text {
+  silent = numbers_in(votes, false)
+  var words: Text = if silent.size == 1 { "site " } else { "sites " }
+  for number in silent {
+    if not silent.has(number - 1) {
+      words.add(if number == silent[0] { "{number}" } else { ",{number}" })
+    } else if not silent.has(number + 1) {
+      words.add("-{number}")
+    }
+  }
+
+  words
+}
