@@ -9,7 +9,9 @@ import ./network { Phase }
 import ./plain { Event, PlainNetwork, PlainRound }
 import ./site { Site }
 import ./tally { Tally }
-import ./transcript { PrintedRound, PrintedSite, Said, Transcript, read_sentence, read_transcript }
+import ./transcript {
+  PrintedRound, PrintedSite, Said, Transcript, number, read_sentence, read_transcript,
+}
 
 fn print(arguments: Str) -> Transcript {
   outcome = run_command(arguments)
@@ -180,19 +182,90 @@ fn reason_words(site: Site) -> Text {
 
 fn numbers_in(tally: Tally, has_answered: Bool) -> List<Int> {
   numbers = List.filled_by(tally.answered.size, id => Int(id) + 1)
-  numbers.filter(number => tally.answered[number - 1] == has_answered)
+  numbers.filter(site => tally.answered[site - 1] == has_answered)
 }
 
 fn silent_sites(votes: Tally) -> Text {
   silent = numbers_in(votes, false)
   var words: Text = if silent.size == 1 { "site " } else { "sites " }
-  for number in silent {
-    if not silent.has(number - 1) {
-      words.add(if number == silent[0] { "{number}" } else { ",{number}" })
-    } else if not silent.has(number + 1) {
-      words.add("-{number}")
+  for site in silent {
+    if not silent.has(site - 1) {
+      words.add(if site == silent[0] { "{site}" } else { ",{site}" })
+    } else if not silent.has(site + 1) {
+      words.add("-{site}")
     }
   }
 
   words
+}
+
+test "the printed rounds lead to the printed states, and bear out their reasons" (seed: u32)
+    with scenarios {
+  var rng = random.new(seed)
+  with_tool(() => for _ in 0..5 { expect_coherent(draw_run(edit rng)) })
+}
+
+// Looks only at the output, so it doesn't share any mistake in how a site keeps its own records.
+fn expect_coherent(run: Run) {
+  transcript = print(run.arguments())
+  var states: List<Text> = List.filled(run.votes.size, "not voted"), story = List<Said>()
+  for phase in transcript.phases {
+    for said in phase.rounds.flat_map(round => round.acts) {
+      expect_borne_out(said.words, story, run.votes.size)
+      story.push(said)
+      if state_after(said.words) is some(state) {
+        expect states[said.site - 1] is not "committed" | "aborted"
+        states[said.site - 1] = state
+      }
+    }
+
+    expect phase.sites.map(site => site.state) == states
+    for site in phase.sites { expect_borne_out(site.reason, story, run.votes.size) }
+  }
+
+  for said in transcript.result {
+    state = states[said.site - 1]
+    expect said.words == if state is "committed" | "aborted" { state } else { "undecided" }
+  }
+
+  expect not (states.has("committed") and (states.has("aborted") or run.votes.has(:no)))
+}
+
+fn state_after(act: Str) -> Text? {
+  if act == "voted yes" { return act }
+  if act.strip_prefix("entered ") is some(state) { return state }
+  (outcome, _) = act.cut(':')
+  if outcome is "committed" | "aborted" { outcome } else { none }
+}
+
+// Whatever a line says that other sites have done, an earlier line has to show them doing.
+fn expect_borne_out(words: Str, story: [Said], site_count: Int) {
+  match words.words().list() {
+    ["proposed", "commit", "in", "attempt", "1:", ..] =>
+      expect sites_that(story, "voted yes").size == site_count
+    ["proposed", _, "in", "attempt", attempt, ..] => {
+      backers = story.count(said => said.words.contains("for attempt {attempt.trim_suffix(":")},"))
+      expect 2 * backers > site_count
+    }
+    [outcome, "a", "majority", "acknowledged", "attempt", attempt] => {
+      direction = if outcome == "committed:" { "commit" } else { "abort" }
+      stamped = sites_that(story, "entered tentative {direction} (attempt {attempt})")
+      expect 2 * stamped.size > site_count
+    }
+    [outcome, "told", "by", "site", teller] => expect sites_that(story, outcome).has(number(teller))
+    ["backed", "site", candidate, "for", "attempt", attempt, ..] =>
+      expect has_led(story, candidate, attempt.trim_suffix(","))
+    ["waiting", "for", "site", leader, _, "in", "attempt", attempt] =>
+      expect has_led(story, leader.trim_suffix("'s"), attempt)
+    else => {}
+  }
+}
+
+fn has_led(story: [Said], leader: Str, attempt: Str) -> Bool {
+  if attempt == "1" { return leader == "1" }
+  story.has(Said { site: number(leader), words: "stood for election in attempt {attempt}" })
+}
+
+fn sites_that(story: [Said], prefix: Str) -> Set<Int> {
+  Set.of(story.filter(said => said.words.starts_with(prefix)).map(said => said.site))
 }
