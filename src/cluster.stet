@@ -65,6 +65,9 @@ pub fn Cluster.new(votes: [Vote]) -> Cluster {
 // message stays in flight until it's discarded.
 pub fn Cluster.deliver(edit self, position: Size, to: SiteId) -> Message? {
   require position < @in_flight.size, to < @sites.size, @in_flight[position].is_for(to)
+  claim @sites == (old @sites).with_item_at(to, @sites[to])
+  claim @in_flight == with_response(old @in_flight, result)
+  claim if result is some(message) { message.from == to }
 
   response = steps.receive(edit @sites[to], @in_flight[position], @sent)
   proof good_conduct_keeps_consistency(old @sites, @sent, @sites[to], response)
@@ -76,6 +79,9 @@ pub fn Cluster.deliver(edit self, position: Size, to: SiteId) -> Message? {
 // Returns what the site sent.
 pub fn Cluster.time_out(edit self, id: SiteId) -> Message? {
   require id < @sites.size
+  claim @sites == (old @sites).with_item_at(id, @sites[id])
+  claim @in_flight == with_response(old @in_flight, result)
+  claim if result is some(message) { message.from == id }
 
   response = steps.time_out(edit @sites[id], @sent)
   proof good_conduct_keeps_consistency(old @sites, @sent, @sites[id], response)
@@ -86,12 +92,15 @@ pub fn Cluster.time_out(edit self, id: SiteId) -> Message? {
 
 pub fn Cluster.crash(edit self, id: SiteId) {
   require id < @sites.size
+  claim @sites == (old @sites).with_item_at(id, Site { ..(old @sites)[id], role: :idle })
+  claim @in_flight == old @in_flight
 
   @sites[id].crash()
 }
 
 pub fn Cluster.discard_oldest(edit self, count: Size) {
   require count <= @in_flight.size
+  claim @sites == old @sites, @in_flight == (old @in_flight)[count..]
 
   @in_flight.remove_range(0, count)
 }

@@ -33,12 +33,37 @@ pub data Round {
 pub fn run_phase(edit cluster: Cluster, phase: Phase) -> List<Round> {
   require phase.group_of.size == cluster.sites.size
 
+  // A message never crosses a partition.
+  claim before Cluster.deliver(current, position, to) {
+    position < current.in_flight.size and phase.are_together(current.in_flight[position].from, to)
+  }
+
+  // A site that's down does nothing, and forgets only what it was counting. No other site crashes.
+  claim before Cluster.time_out(_, id) { phase.is_running(id) }
+  claim before Cluster.crash(_, id) { not phase.is_running(id) }
+  claim cluster.sites.size == phase.group_of.size and every id, before in old cluster.sites {
+    phase.is_running(id) or cluster.sites[id] == Site { ..before, role: :idle }
+  }
+
   for id, group in phase.group_of {
+    invariant cluster.sites.size == phase.group_of.size
+    invariant every other, before in old cluster.sites {
+      cluster.sites[other]
+        == if other < id and not phase.is_running(other) {
+          Site { ..before, role: :idle }
+        } else {
+          before
+        }
+    }
+
     if group is none { cluster.crash(id) }
   }
 
   var rounds = List<Round>(), has_timed_out = false
+  spec start = cluster.sites
   while rounds.size != phase.max_rounds {
+    invariant phase.spares_down_sites(start, cluster.sites)
+
     if not cluster.in_flight.is_empty() {
       rounds.push(deliver_all(edit cluster, phase))
     } else if is_settled(cluster, phase, has_timed_out) {
@@ -67,15 +92,48 @@ fn Phase.connects(self, from: SiteId, to: SiteId) -> Bool {
   @is_up(from) and @group_of[from] == @group_of[to]
 }
 
+// Claims use these two in place of `is_up` and `connects`, so that a slip in those is caught.
+pub spec fn Phase.is_running(self, id: Int) -> Bool {
+  0 <= id < @group_of.size and @group_of[id] is not none
+}
+
+pub spec fn Phase.are_together(self, a: Int, b: Int) -> Bool {
+  @is_running(a) and @is_running(b) and @group_of[a] == @group_of[b]
+}
+
+spec fn Phase.spares_down_sites(self, before: [Site], after: [Site]) -> Bool {
+  after.size == before.size and every id, site in before { @is_running(id) or after[id] == site }
+}
+
 fn deliver_all(edit cluster: Cluster, phase: Phase) -> Round {
+  proved require phase.group_of.size == cluster.sites.size
+  claim phase.spares_down_sites(old cluster.sites, cluster.sites)
+
+  // A lost message stays lost: all that's left in flight was sent in this round.
+  claim every message in cluster.in_flight {
+    any Cluster.deliver returned response { response == message }
+  }
+
   var round = Round {}
 
   // Responses join the end of the list, and wait for the next round.
   count = cluster.in_flight.size
   for position in 0..count {
+    invariant phase.spares_down_sites(old cluster.sites, cluster.sites)
+    invariant (old cluster.in_flight).is_prefix_of(cluster.in_flight)
+    invariant every at in count..cluster.in_flight.size {
+      any Cluster.deliver returned response { response == cluster.in_flight[at] }
+    }
+
     message = cluster.in_flight[position]
     (first, end) = if message.to is :only(id) { (id, id + 1) } else { (0, cluster.sites.size) }
     for to in first..end {
+      invariant phase.spares_down_sites(old cluster.sites, cluster.sites)
+      invariant (old cluster.in_flight).is_prefix_of(cluster.in_flight)
+      invariant every at in count..cluster.in_flight.size {
+        any Cluster.deliver returned response { response == cluster.in_flight[at] }
+      }
+
       if phase.connects(message.from, to) {
         had_decided = cluster.sites[to].decision() is not none
         sent = cluster.deliver(position, to)
@@ -91,8 +149,14 @@ fn deliver_all(edit cluster: Cluster, phase: Phase) -> Round {
 }
 
 fn time_out_all(edit cluster: Cluster, phase: Phase) -> Round {
+  // No site times out while any message is in flight.
+  proved require phase.group_of.size == cluster.sites.size, cluster.in_flight.is_empty()
+  claim phase.spares_down_sites(old cluster.sites, cluster.sites)
+
   var round = Round {}
   for id in 0..cluster.sites.size {
+    invariant phase.spares_down_sites(old cluster.sites, cluster.sites)
+
     if not phase.is_up(id) { continue }
     had_decided = cluster.sites[id].decision() is not none
     sent = cluster.time_out(id)
