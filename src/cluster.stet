@@ -4,7 +4,7 @@ import ./messages { Direction, Message }
 import ./safety/conduct { good_conduct_keeps_consistency, is_consistent, with_response }
 import ./safety/history { commit_needs_every_vote, is_carried, only_one_outcome }
 import ./safety/steps
-import ./site { Proposal, Site, Vote, vote_request }
+import ./site { Proposal, Site, Vote, is_open_change, vote_request }
 import ./tally { SiteId }
 
 pub type Cluster {
@@ -13,6 +13,7 @@ pub type Cluster {
   sent: ProofOnly<List<Message>>,  // Every message so far.
 }
   claim is_consistent(@sites, @sent)
+  claim every id, site in @sites { site.id == id }
   claim every message in @in_flight { @sent.has(message) }
 
   // No event changes a vote, or takes back a decision.
@@ -68,6 +69,7 @@ pub fn Cluster.deliver(edit self, position: Size, to: SiteId) -> Message? {
   claim @sites == (old @sites).with_item_at(to, @sites[to])
   claim @in_flight == with_response(old @in_flight, result)
   claim if result is some(message) { message.from == to }
+  claim is_open_change((old @sites)[to].state, @sites[to].state, result)
 
   response = steps.receive(edit @sites[to], @in_flight[position], @sent)
   proof good_conduct_keeps_consistency(old @sites, @sent, @sites[to], response)
@@ -82,6 +84,7 @@ pub fn Cluster.time_out(edit self, id: SiteId) -> Message? {
   claim @sites == (old @sites).with_item_at(id, @sites[id])
   claim @in_flight == with_response(old @in_flight, result)
   claim if result is some(message) { message.from == id }
+  claim is_open_change((old @sites)[id].state, @sites[id].state, result)
 
   response = steps.time_out(edit @sites[id], @sent)
   proof good_conduct_keeps_consistency(old @sites, @sent, @sites[id], response)

@@ -2,7 +2,7 @@
 // if there are none, every running site times out. So timers are slower than messages.
 import ./cluster { Cluster }
 import ./messages { Attempt, Direction, Message, Stamp }
-import ./site { Grounds, Site }
+import ./site { Grounds, Site, State }
 import ./tally { SiteId }
 
 // One partition of the sites, and how long it lasts.
@@ -30,6 +30,43 @@ pub data Round {
   lost: Size = 0,  // A message counts once for each recipient that it missed.
 }
 
+spec fn Round.shows(self, id: SiteId, act: Act) -> Bool {
+  @acts.get(act) is some(ids) and ids.has(id)
+}
+
+// Whether the round shows a site entering this state.
+spec fn Round.shows_entering(self, id: SiteId, state: State) -> Bool {
+  match state {
+    :not_voted => false
+    :voted_yes => @shows(id, :voted_yes)
+    :tentative(stamp) => @shows(id, :stamped(stamp))
+    :decided(direction, grounds) => @shows(id, :decided(direction, grounds))
+  }
+}
+
+// Whether the rounds show each site that changed entering its new state, and no other decision.
+spec fn is_true_history(rounds: [Round], before: [Site], after: [Site]) -> Bool {
+  after.size == before.size and every id, site in after {
+    if site.state == before[id].state {
+      shows_no_decision_but(rounds, id, none)
+    } else {
+      before[id].decision() is none
+        and (any round in rounds { round.shows_entering(id, site.state) })
+        and shows_no_decision_but(rounds, id, site.state)
+    }
+  }
+}
+
+spec fn shows_no_decision_but(rounds: [Round], id: SiteId, state: State?) -> Bool {
+  every round in rounds {
+    every act: Act {
+      if act is :decided(direction, grounds) and round.shows(id, act) {
+        state == State.decided(direction, grounds)
+      }
+    }
+  }
+}
+
 pub fn run_phase(edit cluster: Cluster, phase: Phase) -> List<Round> {
   require phase.group_of.size == cluster.sites.size
 
@@ -44,6 +81,9 @@ pub fn run_phase(edit cluster: Cluster, phase: Phase) -> List<Round> {
   claim cluster.sites.size == phase.group_of.size and every id, before in old cluster.sites {
     phase.is_running(id) or cluster.sites[id] == Site { ..before, role: :idle }
   }
+
+  // The rounds show how each site came to its new state, and no decision that wasn't made.
+  claim is_true_history(result, old cluster.sites, cluster.sites)
 
   for id, group in phase.group_of {
     invariant cluster.sites.size == phase.group_of.size
@@ -63,6 +103,7 @@ pub fn run_phase(edit cluster: Cluster, phase: Phase) -> List<Round> {
   spec start = cluster.sites
   while rounds.size != phase.max_rounds {
     invariant phase.spares_down_sites(start, cluster.sites)
+    invariant is_true_history(rounds, start, cluster.sites)
 
     if not cluster.in_flight.is_empty() {
       rounds.push(deliver_all(edit cluster, phase))
@@ -108,6 +149,7 @@ spec fn Phase.spares_down_sites(self, before: [Site], after: [Site]) -> Bool {
 fn deliver_all(edit cluster: Cluster, phase: Phase) -> Round {
   proved require phase.group_of.size == cluster.sites.size
   claim phase.spares_down_sites(old cluster.sites, cluster.sites)
+  claim is_true_history([result], old cluster.sites, cluster.sites)
 
   // A lost message stays lost: all that's left in flight was sent in this round.
   claim every message in cluster.in_flight {
@@ -119,6 +161,7 @@ fn deliver_all(edit cluster: Cluster, phase: Phase) -> Round {
   // Responses join the end of the list, and wait for the next round.
   count = cluster.in_flight.size
   for position in 0..count {
+    invariant is_true_history([round], old cluster.sites, cluster.sites)
     invariant phase.spares_down_sites(old cluster.sites, cluster.sites)
     invariant (old cluster.in_flight).is_prefix_of(cluster.in_flight)
     invariant every at in count..cluster.in_flight.size {
@@ -128,6 +171,7 @@ fn deliver_all(edit cluster: Cluster, phase: Phase) -> Round {
     message = cluster.in_flight[position]
     (first, end) = if message.to is :only(id) { (id, id + 1) } else { (0, cluster.sites.size) }
     for to in first..end {
+      invariant is_true_history([round], old cluster.sites, cluster.sites)
       invariant phase.spares_down_sites(old cluster.sites, cluster.sites)
       invariant (old cluster.in_flight).is_prefix_of(cluster.in_flight)
       invariant every at in count..cluster.in_flight.size {
@@ -151,10 +195,12 @@ fn deliver_all(edit cluster: Cluster, phase: Phase) -> Round {
 fn time_out_all(edit cluster: Cluster, phase: Phase) -> Round {
   // No site times out while any message is in flight.
   proved require phase.group_of.size == cluster.sites.size, cluster.in_flight.is_empty()
+  claim is_true_history([result], old cluster.sites, cluster.sites)
   claim phase.spares_down_sites(old cluster.sites, cluster.sites)
 
   var round = Round {}
   for id in 0..cluster.sites.size {
+    invariant is_true_history([round], old cluster.sites, cluster.sites)
     invariant phase.spares_down_sites(old cluster.sites, cluster.sites)
 
     if not phase.is_up(id) { continue }
@@ -175,6 +221,13 @@ fn Round.record(edit self, site: Site, had_decided: Bool, sent: Message?) {
 }
 
 fn Round.add(edit self, id: SiteId, act: Act) {
+  claim every other: SiteId {
+    every other_act: Act {
+      @shows(other, other_act)
+        == ((old self).shows(other, other_act) or (other == id and other_act == act))
+    }
+  }
+
   _ = @acts.get_or_insert_by(act, () => Set()).add(id)
 }
 

@@ -69,8 +69,21 @@ pub fn Site.stamp(self) -> Stamp? {
   if @state is :tentative(stamp) { stamp } else { none }
 }
 
+// Whether a site's change of state is one that can be seen: it decides, once and for all, or else
+// it sends the message that goes with its new state.
+pub spec fn is_open_change(before: State, after: State, response: Message?) -> Bool {
+  after == before
+    or (before is not :decided(_, _) and match after {
+      :not_voted => false
+      :voted_yes => response?.body is some(:yes_vote)
+      :tentative(_) => response?.body is some(:acknowledgment(_))
+      :decided(_, _) => true
+    })
+}
+
 pub fn Site.receive(edit self, message: Message) -> Message? {
   claim if old @state is :decided(_, _) { @state == old @state }
+  claim is_open_change(old @state, @state, result)
 
   // A site acknowledges an attempt only by entering the tentative state that was proposed in it.
   claim if result is some(sent) and sent.body is :acknowledgment(attempt) {
@@ -128,6 +141,7 @@ spec fn takes_in(before: Election, from: SiteId, reported: Stamp?, after: Electi
 // decision.
 pub fn Site.time_out(edit self) -> Message? {
   claim if old @state is :decided(_, _) { @state == old @state }
+  claim is_open_change(old @state, @state, result)
 
   // An election starts with no backers, and nothing heard.
   claim if @role is :standing(election) and @state is not :decided(_, _) {
