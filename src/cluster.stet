@@ -1,6 +1,7 @@
 // All the sites of one transaction, and the messages between them. The caller plays the network: it
 // may deliver a message late, out of order, twice or never.
 import ./messages { Direction, Message }
+import ./progress/polls { announces, is_responsive, takes_initiative }
 import ./safety/conduct { good_conduct_keeps_consistency, is_consistent, with_response }
 import ./safety/history { commit_needs_every_vote, is_carried, only_one_outcome }
 import ./safety/steps
@@ -13,7 +14,7 @@ pub type Cluster {
   sent: ProofOnly<List<Message>>,  // Every message so far.
 }
   claim is_consistent(@sites, @sent)
-  claim every id, site in @sites { site.id == id }
+  claim every id, site in @sites { site.id == id and site.site_count == @sites.size }
   claim every message in @in_flight { @sent.has(message) }
 
   // No event changes a vote, or takes back a decision.
@@ -70,6 +71,7 @@ pub fn Cluster.deliver(edit self, position: Size, to: SiteId) -> Message? {
   claim @in_flight == with_response(old @in_flight, result)
   claim if result is some(message) { message.from == to }
   claim is_open_change((old @sites)[to].state, @sites[to].state, result)
+  claim is_responsive((old @sites)[to], (old @in_flight)[position], @sites[to], result)
 
   response = steps.receive(edit @sites[to], @in_flight[position], @sent)
   proof good_conduct_keeps_consistency(old @sites, @sent, @sites[to], response)
@@ -85,6 +87,7 @@ pub fn Cluster.time_out(edit self, id: SiteId) -> Message? {
   claim @in_flight == with_response(old @in_flight, result)
   claim if result is some(message) { message.from == id }
   claim is_open_change((old @sites)[id].state, @sites[id].state, result)
+  claim takes_initiative((old @sites)[id], @sites[id]), announces(@sites[id], result)
 
   response = steps.time_out(edit @sites[id], @sent)
   proof good_conduct_keeps_consistency(old @sites, @sent, @sites[id], response)

@@ -2,6 +2,7 @@
 // if there are none, every running site times out. So timers are slower than messages.
 import ./cluster { Cluster }
 import ./messages { Attempt, Direction, Message, Stamp }
+import ./progress/course { between_rounds, have_timed_out }
 import ./site { Grounds, Site, State }
 import ./tally { SiteId }
 
@@ -70,6 +71,11 @@ spec fn shows_no_decision_but(rounds: [Round], id: SiteId, state: State?) -> Boo
 pub fn run_phase(edit cluster: Cluster, phase: Phase) -> List<Round> {
   require phase.group_of.size == cluster.sites.size
 
+  // Unless the phase is cut short, every site in a connected majority decides.
+  claim result.size == phase.max_rounds or every id, site in cluster.sites {
+    if phase.is_in_majority(id) { site.state is :decided(_, _) }
+  }
+
   // A message never crosses a partition.
   claim before Cluster.deliver(current, position, to) {
     position < current.in_flight.size and phase.are_together(current.in_flight[position].from, to)
@@ -101,17 +107,29 @@ pub fn run_phase(edit cluster: Cluster, phase: Phase) -> List<Round> {
 
   var rounds = List<Round>(), has_timed_out = false
   spec start = cluster.sites
+  spec var timeouts = 0
   while rounds.size != phase.max_rounds {
     invariant phase.spares_down_sites(start, cluster.sites)
     invariant is_true_history(rounds, start, cluster.sites)
+    invariant 0 <= timeouts <= rounds.size and has_timed_out == (timeouts > 0)
+    invariant between_rounds(cluster, phase, timeouts).is_on_course()
 
+    spec scene = between_rounds(cluster, phase, timeouts)
     if not cluster.in_flight.is_empty() {
-      rounds.push(deliver_all(edit cluster, phase))
+      rounds.push(deliver_all(edit cluster, phase, proof_only(timeouts)))
     } else if is_settled(cluster, phase, has_timed_out) {
+      prove every id, site in cluster.sites {
+        if phase.is_in_majority(id) { site.state is :decided(_, _) }
+      } by {
+        if has_timed_out { course.roll_calls_find_majorities(scene, id) }
+      }
+
       break
     } else {
       rounds.push(time_out_all(edit cluster, phase))
       has_timed_out = true
+      proof course.after_timeouts(scene, cluster)
+      spec timeouts += 1
     }
   }
 
@@ -142,66 +160,87 @@ pub spec fn Phase.are_together(self, a: Int, b: Int) -> Bool {
   @is_running(a) and @is_running(b) and @group_of[a] == @group_of[b]
 }
 
+pub spec fn Phase.is_in_majority(self, id: Int) -> Bool {
+  @is_running(id) and 2 * @group_of.count(group => group == @group_of[id]) > @group_of.size
+}
+
 spec fn Phase.spares_down_sites(self, before: [Site], after: [Site]) -> Bool {
   after.size == before.size and every id, site in before { @is_running(id) or after[id] == site }
 }
 
-fn deliver_all(edit cluster: Cluster, phase: Phase) -> Round {
+fn deliver_all(edit cluster: Cluster, phase: Phase, timeouts: ProofOnly<Int>) -> Round {
   proved require phase.group_of.size == cluster.sites.size
+  proved require between_rounds(cluster, phase, timeouts).is_on_course()
+  claim between_rounds(cluster, phase, timeouts).is_on_course()
   claim phase.spares_down_sites(old cluster.sites, cluster.sites)
   claim is_true_history([result], old cluster.sites, cluster.sites)
 
   // A lost message stays lost: all that's left in flight was sent in this round.
-  claim every message in cluster.in_flight {
-    any Cluster.deliver returned response { response == message }
-  }
+  claim are_new(cluster.in_flight, 0)
 
   var round = Round {}
 
   // Responses join the end of the list, and wait for the next round.
   count = cluster.in_flight.size
   for position in 0..count {
+    invariant between_rounds(cluster, phase, timeouts).at(position, 0).is_on_course()
     invariant is_true_history([round], old cluster.sites, cluster.sites)
     invariant phase.spares_down_sites(old cluster.sites, cluster.sites)
-    invariant (old cluster.in_flight).is_prefix_of(cluster.in_flight)
-    invariant every at in count..cluster.in_flight.size {
-      any Cluster.deliver returned response { response == cluster.in_flight[at] }
-    }
+    invariant (old cluster.in_flight).is_prefix_of(cluster.in_flight),
+      are_new(cluster.in_flight, count)
 
     message = cluster.in_flight[position]
     (first, end) = if message.to is :only(id) { (id, id + 1) } else { (0, cluster.sites.size) }
+    proof course.after_skipping(
+      between_rounds(cluster, phase, timeouts).at(position, 0),
+      position,
+      first,
+    )
     for to in first..end {
+      invariant between_rounds(cluster, phase, timeouts).at(position, to).is_on_course()
       invariant is_true_history([round], old cluster.sites, cluster.sites)
       invariant phase.spares_down_sites(old cluster.sites, cluster.sites)
-      invariant (old cluster.in_flight).is_prefix_of(cluster.in_flight)
-      invariant every at in count..cluster.in_flight.size {
-        any Cluster.deliver returned response { response == cluster.in_flight[at] }
-      }
+      invariant (old cluster.in_flight).is_prefix_of(cluster.in_flight),
+        are_new(cluster.in_flight, count)
 
+      spec scene = between_rounds(cluster, phase, timeouts).at(position, to)
       if phase.connects(message.from, to) {
         had_decided = cluster.sites[to].decision() is not none
         sent = cluster.deliver(position, to)
         round.record(cluster.sites[to], had_decided, sent)
+        proof course.after_delivery(scene, cluster.sites[to], sent)
       } else {
         round.lost += 1
+        proof course.after_skipping(scene, position, to + 1)
       }
     }
+
+    spec scene = between_rounds(cluster, phase, timeouts).at(position, end)
+    proof course.after_skipping(scene, position + 1, 0)
   }
 
+  proof course.after_discarding(between_rounds(cluster, phase, timeouts).at(count, 0))
   cluster.discard_oldest(count)
   round
+}
+
+// Whether each message from `first` on is a response to one of this round's deliveries.
+spec fn are_new(messages: [Message], first: Size) -> Bool {
+  every at in first..messages.size {
+    any Cluster.deliver returned response { response == messages[at] }
+  }
 }
 
 fn time_out_all(edit cluster: Cluster, phase: Phase) -> Round {
   // No site times out while any message is in flight.
   proved require phase.group_of.size == cluster.sites.size, cluster.in_flight.is_empty()
+  claim have_timed_out(old cluster.sites, cluster, phase, cluster.sites.size)
   claim is_true_history([result], old cluster.sites, cluster.sites)
-  claim phase.spares_down_sites(old cluster.sites, cluster.sites)
 
   var round = Round {}
   for id in 0..cluster.sites.size {
+    invariant have_timed_out(old cluster.sites, cluster, phase, id)
     invariant is_true_history([round], old cluster.sites, cluster.sites)
-    invariant phase.spares_down_sites(old cluster.sites, cluster.sites)
 
     if not phase.is_up(id) { continue }
     had_decided = cluster.sites[id].decision() is not none

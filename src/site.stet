@@ -6,6 +6,7 @@
 // them stands for a new attempt, collects reports until it times out again, and goes on as the
 // coordinator would.
 import ./messages { Attempt, Body, Direction, Message, Stamp, is_as_late }
+import ./progress/polls { announces, is_responsive, takes_initiative }
 import ./tally { SiteId, Tally }
 
 pub const coordinator: SiteId = 0
@@ -84,6 +85,7 @@ pub spec fn is_open_change(before: State, after: State, response: Message?) -> B
 pub fn Site.receive(edit self, message: Message) -> Message? {
   claim if old @state is :decided(_, _) { @state == old @state }
   claim is_open_change(old @state, @state, result)
+  claim is_responsive(old self, message, self, result)
 
   // A site acknowledges an attempt only by entering the tentative state that was proposed in it.
   claim if result is some(sent) and sent.body is :acknowledgment(attempt) {
@@ -142,6 +144,7 @@ spec fn takes_in(before: Election, from: SiteId, reported: Stamp?, after: Electi
 pub fn Site.time_out(edit self) -> Message? {
   claim if old @state is :decided(_, _) { @state == old @state }
   claim is_open_change(old @state, @state, result)
+  claim takes_initiative(old self, self), announces(self, result)
 
   // An election starts with no backers, and nothing heard.
   claim if @role is :standing(election) and @state is not :decided(_, _) {
