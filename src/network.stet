@@ -2,7 +2,8 @@
 // if there are none, every running site times out. So timers are slower than messages.
 import ./cluster { Cluster }
 import ./messages { Attempt, Direction, Message, Stamp }
-import ./progress/course { between_rounds, have_timed_out }
+import ./progress/course { between_rounds, have_timed_out, most_timeouts }
+import ./progress/polls { lifetime }
 import ./site { Grounds, Site, State }
 import ./tally { SiteId }
 
@@ -71,6 +72,11 @@ spec fn shows_no_decision_but(rounds: [Round], id: SiteId, state: State?) -> Boo
 pub fn run_phase(edit cluster: Cluster, phase: Phase) -> List<Round> {
   require phase.group_of.size == cluster.sites.size
 
+  // Every phase ends, however many sites there are and whatever came before it.
+  claim terminates
+  claim result.size <= 37
+  claim if phase.max_rounds is some(limit) { result.size <= limit }
+
   // Unless the phase is cut short, every site in a connected majority decides.
   claim result.size == phase.max_rounds or every id, site in cluster.sites {
     if phase.is_in_majority(id) { site.state is :decided(_, _) }
@@ -111,8 +117,14 @@ pub fn run_phase(edit cluster: Cluster, phase: Phase) -> List<Round> {
   while rounds.size != phase.max_rounds {
     invariant phase.spares_down_sites(start, cluster.sites)
     invariant is_true_history(rounds, start, cluster.sites)
-    invariant 0 <= timeouts <= rounds.size and has_timed_out == (timeouts > 0)
+    invariant 0 <= timeouts <= most_timeouts and has_timed_out == (timeouts > 0)
+    invariant rounds.size <= last_round(timeouts) and every message in cluster.in_flight {
+      rounds.size + lifetime(message.body) <= last_round(timeouts)
+    }
+
+    invariant if phase.max_rounds is some(limit) { rounds.size <= limit }
     invariant between_rounds(cluster, phase, timeouts).is_on_course()
+    decreases 37 - rounds.size
 
     spec scene = between_rounds(cluster, phase, timeouts)
     if not cluster.in_flight.is_empty() {
@@ -121,11 +133,22 @@ pub fn run_phase(edit cluster: Cluster, phase: Phase) -> List<Round> {
       prove every id, site in cluster.sites {
         if phase.is_in_majority(id) { site.state is :decided(_, _) }
       } by {
-        if has_timed_out { course.roll_calls_find_majorities(scene, id) }
+        if has_timed_out { course.polls_are_complete(scene, id) }
       }
 
       break
     } else {
+      prove timeouts < most_timeouts by {
+        prove every id, site in cluster.sites {
+          if timeouts >= most_timeouts and phase.is_running(id) {
+            site.state is :decided(_, _)
+              or (site.role is :calling_roll(roll) and not roll.present.is_majority())
+          }
+        } by {
+          course.ends_settled(scene, id)
+        }
+      }
+
       rounds.push(time_out_all(edit cluster, phase))
       has_timed_out = true
       proof course.after_timeouts(scene, cluster)
@@ -135,6 +158,10 @@ pub fn run_phase(edit cluster: Cluster, phase: Phase) -> List<Round> {
 
   rounds
 }
+
+// The round by which the messages run out. Those from before the phase last up to five rounds, and
+// a round of timeouts sends some that last three more.
+spec fn last_round(timeouts: Int) -> Int { 5 + 4 * timeouts }
 
 // Whether every running site has decided or is blocked. A roll call from before this phase's first
 // timeout doesn't show that a site is blocked, since it was taken under another partition.
@@ -176,7 +203,7 @@ fn deliver_all(edit cluster: Cluster, phase: Phase, timeouts: ProofOnly<Int>) ->
   claim is_true_history([result], old cluster.sites, cluster.sites)
 
   // A lost message stays lost: all that's left in flight was sent in this round.
-  claim are_new(cluster.in_flight, 0)
+  claim are_new(cluster.in_flight, 0, old cluster.in_flight)
 
   var round = Round {}
 
@@ -187,7 +214,7 @@ fn deliver_all(edit cluster: Cluster, phase: Phase, timeouts: ProofOnly<Int>) ->
     invariant is_true_history([round], old cluster.sites, cluster.sites)
     invariant phase.spares_down_sites(old cluster.sites, cluster.sites)
     invariant (old cluster.in_flight).is_prefix_of(cluster.in_flight),
-      are_new(cluster.in_flight, count)
+      are_new(cluster.in_flight, count, old cluster.in_flight)
 
     message = cluster.in_flight[position]
     (first, end) = if message.to is :only(id) { (id, id + 1) } else { (0, cluster.sites.size) }
@@ -201,7 +228,7 @@ fn deliver_all(edit cluster: Cluster, phase: Phase, timeouts: ProofOnly<Int>) ->
       invariant is_true_history([round], old cluster.sites, cluster.sites)
       invariant phase.spares_down_sites(old cluster.sites, cluster.sites)
       invariant (old cluster.in_flight).is_prefix_of(cluster.in_flight),
-        are_new(cluster.in_flight, count)
+        are_new(cluster.in_flight, count, old cluster.in_flight)
 
       spec scene = between_rounds(cluster, phase, timeouts).at(position, to)
       if phase.connects(message.from, to) {
@@ -224,10 +251,11 @@ fn deliver_all(edit cluster: Cluster, phase: Phase, timeouts: ProofOnly<Int>) ->
   round
 }
 
-// Whether each message from `first` on is a response to one of this round's deliveries.
-spec fn are_new(messages: [Message], first: Size) -> Bool {
+// Whether each message from `first` on was sent in this round, in response to one of `causes`.
+spec fn are_new(messages: [Message], first: Size, causes: [Message]) -> Bool {
   every at in first..messages.size {
-    any Cluster.deliver returned response { response == messages[at] }
+    (any Cluster.deliver returned response { response == messages[at] })
+      and any cause in causes { lifetime(messages[at].body) < lifetime(cause.body) }
   }
 }
 

@@ -1,16 +1,31 @@
-// Why a majority that stays connected decides. Nothing here is compiled.
+// Why every phase ends, with any majority decided. Nothing here is compiled.
 //
-// Once the sites have timed out in a phase, every roll call was made under that phase's partition.
-// So when the messages run out, each has been answered by the caller's whole group.
+// A phase may start with the sites in any state, since earlier partitions left them with stale
+// polls. Call the lowest-numbered site of a connected majority its leader. Each round of timeouts,
+// once its messages have run out, rules out more:
+//
+//   1. A roll call is answered by the caller's whole group and no others, so it nominates the leader.
+//   2. Only the leader stands.
+//   3. Only the leader proposes, so nobody interrupts it, and its roll call learns every attempt.
+//   4. If it stands, it's for a higher attempt than any in its group, and so it's elected.
+//   5. If it proposes, the whole group acknowledges that, and so it decides.
+//   6. It's past calling the roll.
+//   7. It's past standing, and so it decides.
+//   8. The rest of its group call the roll, and are told the outcome.
 import ../cluster { Cluster }
-import ../messages { Message }
+import ../messages { Body, Message }
 import ../network { Phase }
 import ../safety/conduct { with_response }
 import ../site { Site }
+import ../tally { Tally }
+import ./groups { has_a_leader, is_leader, tally_of_group }
 import ./mail { Mail }
 import ./polls {
-  Poll, is_collecting_votes, is_decided, is_responsive, must_answer, poll_of, takes_initiative,
+  Poll, bid_in, is_collecting_votes, is_decided, is_first_of_majority, is_responsive, must_answer,
+  poll_of, takes_initiative,
 }
+
+pub const most_timeouts = 8
 
 // A phase, between two of its events. `timeouts` counts its rounds of timeouts so far.
 pub spec data Scene { phase: Phase, timeouts: Int, sites: [Site], mail: Mail }
@@ -28,21 +43,86 @@ pub spec fn Scene.at(self, position: Int, next_site: Int) -> Scene {
 pub spec fn Scene.is_on_course(self) -> Bool {
   opaque
   @sites.size == @phase.group_of.size
+    and (every id, site in @sites { site.id == id })
     and if @timeouts > 0 {
-      every id in 0..@sites.size {
-        if @phase.is_running(id) { @is_site_on_course(id) }
-      }
+      (every message in @mail.messages { @is_message_on_course(message) })
+        and every id in 0..@sites.size {
+          if @phase.is_running(id) { @is_site_on_course(id) }
+        }
+    }
+}
+
+pub spec fn Scene.is_message_on_course(self, message: Message) -> Bool {
+  is_from_leader = is_leader(@phase, message.from)
+  message.from < @sites.size
+    and (if message.body is :present(_) and is_from_leader { @timeouts < 8 })
+    and if bid_in(message.body) is not none and @timeouts >= 3 {
+      sender = @sites[message.from]
+      is_from_leader
+        and @timeouts < 8
+        and (is_decided(sender)
+          or (poll_of(sender) is some(poll) and poll.question == message.body))
     }
 }
 
 pub spec fn Scene.is_site_on_course(self, id: Int) -> Bool {
   0 <= id < @sites.size
     and not is_collecting_votes(@sites[id])
-    and if poll_of(@sites[id]) is some(poll) and poll.question is :roll_call {
-      every peer in 0..@sites.size {
-        if @phase.are_together(id, peer) { @will_hear_from(id, poll, peer) }
-      }
+    and if poll_of(@sites[id]) is some(poll) {
+      poll.answers.answered.size == @sites.size
+        and not (poll.question is :proposal(_) and poll.answers.is_majority())
+        and is_timely(poll.question, is_leader(@phase, id), @timeouts)
+        and (every peer in 0..@sites.size { @is_peer_on_course(id, poll, peer) })
+        and if @is_surveying(id, poll) {
+          every message in @mail.messages {
+            if message.body is :present(joined)
+                and message.from < @sites.size
+                and @phase.are_together(id, message.from) {
+              @sites[message.from].joined <= joined
+            }
+          }
+        }
+    } else {
+      is_follower = @phase.is_in_majority(id) and not is_leader(@phase, id)
+      is_decided(@sites[id]) or @timeouts < 3 or (is_follower and @timeouts < 8)
     }
+}
+
+// Whether a site may still be asking this question, after so many rounds of timeouts.
+pub spec fn is_timely(question: Body, is_leading: Bool, timeouts: Int) -> Bool {
+  match question {
+    :roll_call => not is_leading or timeouts < 6
+    :candidacy(_) => timeouts < if is_leading { 7 } else { 2 }
+    else => timeouts < if is_leading { 8 } else { 3 }
+  }
+}
+
+// Whether nothing from before the phase can stop the whole group from answering this question.
+pub spec fn is_fresh(question: Body, timeouts: Int) -> Bool {
+  match question {
+    :roll_call => true
+    :candidacy(_) => timeouts >= 4
+    else => timeouts >= 5
+  }
+}
+
+// Whether this is a leader's roll call that no rival can put out of date.
+pub spec fn Scene.is_surveying(self, id: Int, poll: Poll) -> Bool {
+  poll.question is :roll_call and is_leader(@phase, id) and @timeouts >= 3
+}
+
+pub spec fn Scene.is_peer_on_course(self, id: Int, poll: Poll, peer: Int) -> Bool {
+  if not (0 <= peer < @sites.size == poll.answers.answered.size) { return false }
+  has_answered = poll.answers.answered[peer]
+  if not @phase.are_together(id, peer) { return not has_answered }
+  (if is_fresh(poll.question, @timeouts) { @will_hear_from(id, poll, peer) })
+    and (if is_fresh(poll.question, @timeouts) and bid_in(poll.question) is some(attempt) {
+      @sites[peer].joined <= attempt
+    })
+    and (if has_answered and @is_surveying(id, poll) {
+      @sites[peer].joined <= poll.highest_attempt
+    })
+    and (if has_answered and is_leader(@phase, peer) { @timeouts < 8 })
 }
 
 // Whether a peer's answer has been counted, is on its way, or is sure to be sent.
@@ -108,44 +188,83 @@ pub proof fn after_discarding(scene: Scene) {
   prove every at in count..messages.size { messages[count..][at - count] == messages[at] }
 }
 
-// Whether the running sites before `end` have timed out, and their questions are in flight.
+// Whether the running sites before `end` have timed out, and their questions are what's in flight.
 pub spec fn have_timed_out(before: [Site], cluster: Cluster, phase: Phase, end: Int) -> Bool {
-  cluster.sites.size == before.size and every id, site in cluster.sites {
-    if id < end and phase.is_running(id) {
-      takes_initiative(before[id], site)
-        and if poll_of(site) is some(poll) {
-          cluster.in_flight.has(Message { from: site.id, to: :everyone, body: poll.question })
-        }
-    } else {
-      site == before[id]
+  cluster.sites.size == before.size
+    and (every message in cluster.in_flight {
+      message.from < end
+        and message.from < before.size
+        and phase.is_running(message.from)
+        and (message.body is :veto
+          or (poll_of(cluster.sites[message.from]) is some(poll) and poll.question == message.body))
+    })
+    and every id, site in cluster.sites {
+      if id < end and phase.is_running(id) {
+        takes_initiative(before[id], site)
+          and if poll_of(site) is some(poll) {
+            cluster.in_flight.has(Message { from: site.id, to: :everyone, body: poll.question })
+          }
+      } else {
+        site == before[id]
+      }
     }
-  }
 }
 
 pub proof fn after_timeouts(scene: Scene, after: Cluster) {
-  require scene.is_on_course(), scene.mail.messages.size == 0
+  require scene.is_on_course(), scene.mail.messages.size == 0, scene.timeouts >= 0
   require have_timed_out(scene.sites, after, scene.phase, scene.sites.size)
-  claim between_rounds(after, scene.phase, scene.timeouts + 1).is_on_course()
+
+  spec later = between_rounds(after, scene.phase, scene.timeouts + 1)
+  claim later.is_on_course()
+
+  prove every id in 0..scene.sites.size {
+    if scene.phase.is_running(id) { later.is_site_on_course(id) }
+  } by {
+    if scene.timeouts > 0 { polls_are_complete(scene, id) }
+  }
+
+  prove every message in after.in_flight { later.is_message_on_course(message) } by {
+    prove later.is_site_on_course(message.from)
+  }
 }
 
-// With nothing left in flight, a site that's calling the roll in a majority has heard from one.
-pub proof fn roll_calls_find_majorities(scene: Scene, id: Int) {
+// With nothing left in flight, a fresh poll has heard from the site's whole group and no others.
+pub proof fn polls_are_complete(scene: Scene, id: Int) {
   require scene.is_on_course(), scene.mail.messages.size == 0, scene.timeouts > 0
-  require 0 <= id < scene.sites.size, scene.phase.is_in_majority(id)
-  claim if poll_of(scene.sites[id]) is some(poll) and poll.question is :roll_call {
-    poll.answers.is_majority()
+  require 0 <= id < scene.sites.size, scene.phase.is_running(id)
+  claim if poll_of(scene.sites[id]) is some(poll) and is_fresh(poll.question, scene.timeouts) {
+    poll.answers.answered.size == scene.sites.size
+      and (every peer, has_answered in poll.answers.answered {
+        has_answered == scene.phase.are_together(id, peer)
+      })
+      and poll.answers.is_majority() == scene.phase.is_in_majority(id)
+      and is_first_of_majority(poll.answers, id) == is_leader(scene.phase, id)
   }
 
-  if poll_of(scene.sites[id]) is some(poll) and poll.question is :roll_call {
-    counts_whole_group(poll.answers.answered, scene.phase.group_of, scene.phase.group_of[id])
+  if poll_of(scene.sites[id]) is some(poll) and is_fresh(poll.question, scene.timeouts) {
+    prove scene.is_site_on_course(id)
+    prove every peer, has_answered in poll.answers.answered {
+      has_answered == scene.phase.are_together(id, peer)
+    } by {
+      prove scene.is_peer_on_course(id, poll, peer)
+    }
+
+    tally_of_group(scene.phase, poll.answers, id)
   }
 }
 
-proof fn counts_whole_group(answered: [Bool], group_of: [Size?], group: Size?) {
-  require answered.size == group_of.size
-  require every peer, other in group_of {
-    if other == group { answered[peer] }
-  }
+// By the last round of timeouts, each running site has decided, or else it can't find a majority.
+pub proof fn ends_settled(scene: Scene, id: Int) {
+  require scene.is_on_course(), scene.mail.messages.size == 0, scene.timeouts >= most_timeouts
+  require 0 <= id < scene.sites.size, scene.phase.is_running(id)
 
-  claim answered.count(has_answered => has_answered) >= group_of.count(other => other == group)
+  spec site = scene.sites[id]
+  claim is_decided(site) or (site.role is :calling_roll(roll) and not roll.present.is_majority())
+
+  prove scene.is_site_on_course(id)
+  polls_are_complete(scene, id)
+  if scene.phase.is_in_majority(id) and poll_of(site) is some(poll) {
+    has_a_leader(scene.phase, id)
+    prove every peer in 0..scene.sites.size { scene.is_peer_on_course(id, poll, peer) }
+  }
 }

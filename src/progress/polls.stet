@@ -2,17 +2,22 @@
 //
 // Calling the roll, standing and proposing have the same shape: the site puts a question to
 // everyone, and counts their answers. Here that's called a poll.
-import ../messages { Body, Message }
+import ../messages { Attempt, Body, Message }
 import ../site { Site }
 import ../tally { Tally }
 
-pub spec data Poll { question: Body, answers: Tally }
+// Only a roll call has a `highest_attempt`.
+pub spec data Poll { question: Body, answers: Tally, highest_attempt: Int = 0 }
 
 pub spec fn poll_of(site: Site) -> Poll? {
   if site.state is :decided(_, _) { return none }
   match site.role {
     :idle | :following(_) | :collecting_votes(_) => none
-    :calling_roll(roll) => Poll { question: :roll_call, answers: roll.present }
+    :calling_roll(roll) => Poll {
+      question: :roll_call,
+      answers: roll.present,
+      highest_attempt: roll.highest_attempt,
+    }
     :standing(election) => Poll {
       question: :candidacy(election.attempt),
       answers: election.backers,
@@ -50,38 +55,97 @@ pub spec fn must_answer(site: Site, question: Body) -> Bool {
   }
 }
 
-// A site answers what it's asked, and counts the answers to its own poll and nothing else.
+// A candidacy or a proposal is a bid to lead an attempt. Only a bid can interrupt another site's
+// poll.
+pub spec fn bid_in(body: Body) -> Attempt? {
+  match body {
+    :candidacy(attempt) => attempt
+    :proposal(stamp) => stamp.attempt
+    else => none
+  }
+}
+
+// The most rounds that this message and the responses to it can last.
+pub spec fn lifetime(body: Body) -> Int {
+  match body {
+    :vote_request => 5
+    :yes_vote => 4
+    :proposal(_) => 3
+    :roll_call | :candidacy(_) | :acknowledgment(_) => 2
+    :veto | :present(_) | :report(_, _) | :outcome(_) => 1
+  }
+}
+
+// All that progress needs of a site that receives a message.
 pub spec fn is_responsive(before: Site, message: Message, after: Site, response: Message?) -> Bool {
-  (if is_decided(before) { after == before })
+  after.id == before.id
+    and (if is_decided(before) { after == before })
     and (if is_collecting_votes(after) { is_collecting_votes(before) })
-    and (if must_answer(before, message.body) {
-      response is some(answer)
-        and answer.to == :only(message.from)
-        and is_answer(message.body, answer.body)
+    and (after.joined == before.joined
+      or (must_answer(before, message.body) and bid_in(message.body) == after.joined))
+    and is_fit_response(before, message, response)
+    and (is_collecting_votes(before) or keeps_polling(before, message, after))
+}
+
+pub spec fn is_fit_response(site: Site, message: Message, response: Message?) -> Bool {
+  sent = response else return not must_answer(site, message.body)
+  lifetime(sent.body) < lifetime(message.body)
+    and (if must_answer(site, message.body) {
+      sent.to == :only(message.from) and is_answer(message.body, sent.body)
     })
-    and if poll_of(after) is some(poll) and not is_collecting_votes(before) {
-      poll_of(before) is some(earlier) and counts(earlier, message, poll)
-    }
+    and (if sent.body is :present(joined) { joined == site.joined and not is_decided(site) })
+    and (bid_in(sent.body) is none or is_collecting_votes(site))
 }
 
+// A site goes on with its poll until it decides or hears a rival's bid, and no message starts one.
+pub spec fn keeps_polling(before: Site, message: Message, after: Site) -> Bool {
+  earlier = poll_of(before) else return poll_of(after) is none
+  if poll_of(after) is some(poll) {
+    counts(earlier, message, poll)
+  } else {
+    is_decided(after) or (bid_in(message.body) is not none and message.from != before.id)
+  }
+}
+
+// A poll counts each answer and nothing else. A proposal that gets a majority is over.
 pub spec fn counts(before: Poll, message: Message, after: Poll) -> Bool {
+  if not is_answer(before.question, message.body) { return after == before }
   after.question == before.question
-    and if is_answer(before.question, message.body) {
-      message.body is not :outcome(_)
-        and message.from < before.answers.answered.size
-        and after.answers.answered == before.answers.answered.with_item_at(message.from, true)
-    } else {
-      after.answers == before.answers
-    }
+    and message.body is not :outcome(_)
+    and message.from < before.answers.answered.size
+    and after.answers.answered == before.answers.answered.with_item_at(message.from, true)
+    and (if message.body is :present(joined) {
+      after.highest_attempt == max(before.highest_attempt, joined)
+    })
+    and not (after.question is :proposal(_) and after.answers.is_majority())
 }
 
-// A site that times out decides, or else starts a new poll.
+// A site that times out decides, or else starts its next poll.
 pub spec fn takes_initiative(before: Site, after: Site) -> Bool {
-  (if is_decided(before) { after == before })
-    and (is_decided(after)
-      or (poll_of(after) is some(poll)
-        and poll.answers.answered.size == after.site_count
-        and every has_answered in poll.answers.answered { not has_answered }))
+  if is_decided(before) { return after == before }
+  poll = poll_of(after) else return is_decided(after) and after.joined == before.joined
+  after.joined == before.joined
+    and poll.answers.answered.size == after.site_count
+    and (every has_answered in poll.answers.answered { not has_answered })
+    and is_next_question(before.id, poll_of(before), poll.question)
+}
+
+pub spec fn is_next_question(id: Int, previous: Poll?, question: Body) -> Bool {
+  poll = previous else return question is :roll_call
+  match poll.question {
+    :roll_call if is_first_of_majority(poll.answers, id) =>
+      question is :candidacy(attempt) and attempt > poll.highest_attempt
+    :candidacy(attempt) if poll.answers.is_majority() =>
+      question is :proposal(stamp) and stamp.attempt == attempt
+    else => question is :roll_call
+  }
+}
+
+pub spec fn is_first_of_majority(tally: Tally, id: Int) -> Bool {
+  tally.is_majority()
+    and 0 <= id < tally.answered.size
+    and tally.answered[id]
+    and every other in 0..id { not tally.answered[other] }
 }
 
 // Whether a site that has just timed out has sent out its poll's question, and nothing else.
