@@ -5,7 +5,7 @@ import ./progress/polls { announces, is_responsive, takes_initiative }
 import ./safety/conduct { good_conduct_keeps_consistency, is_consistent, with_response }
 import ./safety/history { commit_needs_every_vote, is_carried, only_one_outcome }
 import ./safety/steps
-import ./site { Proposal, Site, Vote, is_open_change, vote_request }
+import ./site { Proposal, Site, Vote, is_explained, is_open_change, vote_request }
 import ./tally { SiteId }
 
 pub type Cluster {
@@ -16,6 +16,12 @@ pub type Cluster {
   claim is_consistent(@sites, @sent)
   claim every id, site in @sites { site.id == id and site.site_count == @sites.size }
   claim every message in @in_flight { @sent.has(message) }
+  claim every message in @in_flight {
+    if message.to is :only(id) { id < @sites.size }
+  }
+  claim every site in @sites {
+    if site.role is :calling_roll(roll) { roll.present.answered.size == @sites.size }
+  }
 
   // No event changes a vote, or takes back a decision.
   claim every method {
@@ -71,6 +77,7 @@ pub fn Cluster.deliver(edit self, position: Size, to: SiteId) -> Message? {
   claim @in_flight == with_response(old @in_flight, result)
   claim if result is some(message) { message.from == to }
   claim is_open_change((old @sites)[to].state, @sites[to].state, result)
+  claim is_explained((old @sites)[to].state, @sites[to], result)
   claim is_responsive((old @sites)[to], (old @in_flight)[position], @sites[to], result)
 
   response = steps.receive(edit @sites[to], @in_flight[position], @sent)
@@ -87,6 +94,7 @@ pub fn Cluster.time_out(edit self, id: SiteId) -> Message? {
   claim @in_flight == with_response(old @in_flight, result)
   claim if result is some(message) { message.from == id }
   claim is_open_change((old @sites)[id].state, @sites[id].state, result)
+  claim is_explained((old @sites)[id].state, @sites[id], result)
   claim takes_initiative((old @sites)[id], @sites[id]), announces(@sites[id], result)
 
   response = steps.time_out(edit @sites[id], @sent)

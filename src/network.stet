@@ -4,7 +4,7 @@ import ./cluster { Cluster }
 import ./messages { Attempt, Direction, Message, Stamp }
 import ./progress/course { between_rounds, have_timed_out, most_timeouts }
 import ./progress/polls { lifetime }
-import ./site { Grounds, Site, State }
+import ./site { Grounds, Site, State, attempt_after }
 import ./tally { SiteId }
 
 // One partition of the sites, and how long it lasts.
@@ -76,6 +76,9 @@ pub fn run_phase(edit cluster: Cluster, phase: Phase) -> List<Round> {
   claim terminates
   claim result.size <= 37
   claim if phase.max_rounds is some(limit) { result.size <= limit }
+
+  // Nor does it end by a panic, unless an attempt number or a count of lost messages overflows.
+  claim never panics except [attempt_after, Round.count_loss]
 
   // Unless the phase is cut short, every site in a connected majority decides.
   claim result.size == phase.max_rounds or every id, site in cluster.sites {
@@ -237,7 +240,7 @@ fn deliver_all(edit cluster: Cluster, phase: Phase, timeouts: ProofOnly<Int>) ->
         round.record(cluster.sites[to], had_decided, sent)
         proof course.after_delivery(scene, cluster.sites[to], sent)
       } else {
-        round.lost += 1
+        round.count_loss()
         proof course.after_skipping(scene, position, to + 1)
       }
     }
@@ -286,6 +289,8 @@ fn Round.record(edit self, site: Site, had_decided: Bool, sent: Message?) {
     @add(site.id, act_behind(site, message))
   }
 }
+
+fn Round.count_loss(edit self) { @lost += 1 }
 
 fn Round.add(edit self, id: SiteId, act: Act) {
   claim every other: SiteId {

@@ -82,9 +82,22 @@ pub spec fn is_open_change(before: State, after: State, response: Message?) -> B
     })
 }
 
+// Whether a site that has just sent this has either just decided, or is in a state that explains
+// it.
+pub spec fn is_explained(before: State, after: Site, response: Message?) -> Bool {
+  sent = response else return true
+  (before is not :decided(_, _) and after.state is :decided(_, _)) or match sent.body {
+    :vote_request | :veto => false
+    :report(_, _) => sent.to is :only(_)
+    :proposal(_) => after.role is :proposing(_)
+    :acknowledgment(_) => after.state is :tentative(_)
+    else => true
+  }
+}
+
 pub fn Site.receive(edit self, message: Message) -> Message? {
   claim if old @state is :decided(_, _) { @state == old @state }
-  claim is_open_change(old @state, @state, result)
+  claim is_open_change(old @state, @state, result), is_explained(old @state, self, result)
   claim is_responsive(old self, message, self, result)
 
   // A site acknowledges an attempt only by entering the tentative state that was proposed in it.
@@ -143,7 +156,7 @@ spec fn takes_in(before: Election, from: SiteId, reported: Stamp?, after: Electi
 // decision.
 pub fn Site.time_out(edit self) -> Message? {
   claim if old @state is :decided(_, _) { @state == old @state }
-  claim is_open_change(old @state, @state, result)
+  claim is_open_change(old @state, @state, result), is_explained(old @state, self, result)
   claim takes_initiative(old self, self), announces(self, result)
 
   // An election starts with no backers, and nothing heard.
@@ -165,7 +178,7 @@ pub fn Site.time_out(edit self) -> Message? {
   if @state is :not_voted or @role is :collecting_votes(_) { return @veto(:timed_out) }
 
   if @role is :calling_roll(roll) and roll.nominee() == @id {
-    return @stand(max(roll.highest_attempt, @last_stood) + 1)
+    return @stand(attempt_after(max(roll.highest_attempt, @last_stood)))
   }
 
   // A stand-in doesn't act on the first majority to report, since a slower site may know of a later
@@ -206,6 +219,8 @@ fn Site.count_present(edit self, from: SiteId, joined: Attempt) {
   roll.present.add(from)
   roll.highest_attempt = max(roll.highest_attempt, joined)
 }
+
+pub fn attempt_after(attempt: Attempt) -> Attempt { attempt + 1 }
 
 fn Site.stand(edit self, attempt: Attempt) -> Message {
   @last_stood = attempt
