@@ -229,3 +229,43 @@ test "a site that's down does nothing, and forgets only what it was counting" (s
     }
   }
 }
+
+// Draws a phase of one round, in which these sites are a group and the others are anywhere else.
+fn around(edit rng: random.Rng, members: [SiteId], site_count: Size) -> Phase {
+  groups = List.filled_by(site_count, id => if members.has(id) {
+    "a"
+  } else {
+    ["b", "c", "."][rng.below(3)]
+  })
+
+  phase(groups.join(""), 1)
+}
+
+test "a majority that stays the same decides, while the other sites split, crash and return" (
+  seed: u32,
+) {
+  var rng = random.new(seed)
+  run = draw_run(edit rng)
+  var cluster = Cluster(run.votes)
+  for each_phase in run.phases { _ = run_phase(edit cluster, each_phase) }
+
+  site_count = run.votes.size
+  members = rng.sample(cluster.sites.map(site => site.id), site_count / 2 + 1)
+  for _ in 0..37 {
+    _ = run_phase(edit cluster, around(edit rng, members, site_count))
+  }
+
+  expect members.all(id => cluster.sites[id].decision() is not none)
+}
+
+// This is the first open question in NOTES.md.
+test "a site that answers each roll call and then goes down holds up a majority, until it stops" {
+  var cluster = all_yes(3, [phase("aaa", 3), phase("...")])
+  for _ in 0..50 {
+    for each_phase in [phase(".aa", 1), phase("aaa", 2)] { _ = run_phase(edit cluster, each_phase) }
+  }
+
+  expect decisions(cluster) == [none, none, none]
+  _ = run_phase(edit cluster, phase(each(".aa", "aaa")))
+  expect decisions(cluster)[1..] == [:commit, :commit]
+}
