@@ -184,8 +184,6 @@ pub proof fn after_discarding(scene: Scene) {
     ..scene,
     mail: Mail { messages: messages[count..], position: 0, next_site: 0 },
   }.is_on_course()
-
-  prove every at in count..messages.size { messages[count..][at - count] == messages[at] }
 }
 
 // Whether the running sites before `end` have timed out, and their questions are what's in flight.
@@ -223,9 +221,7 @@ pub proof fn after_timeouts(scene: Scene, after: Cluster) {
     if scene.timeouts > 0 { polls_are_complete(scene, id) }
   }
 
-  prove every message in after.in_flight { later.is_message_on_course(message) } by {
-    prove later.is_site_on_course(message.from)
-  }
+  prove every message in after.in_flight { later.is_message_on_course(message) }
 }
 
 // With nothing left in flight, a fresh poll has heard from the site's whole group and no others.
@@ -242,13 +238,6 @@ pub proof fn polls_are_complete(scene: Scene, id: Int) {
   }
 
   if poll_of(scene.sites[id]) is some(poll) and is_fresh(poll.question, scene.timeouts) {
-    prove scene.is_site_on_course(id)
-    prove every peer, has_answered in poll.answers.answered {
-      has_answered == scene.phase.are_together(id, peer)
-    } by {
-      prove scene.is_peer_on_course(id, poll, peer)
-    }
-
     tally_of_group(scene.phase, poll.answers, id)
   }
 }
@@ -261,10 +250,8 @@ pub proof fn ends_settled(scene: Scene, id: Int) {
   spec site = scene.sites[id]
   claim is_decided(site) or (site.role is :calling_roll(roll) and not roll.present.is_majority())
 
-  prove scene.is_site_on_course(id)
   polls_are_complete(scene, id)
   if scene.phase.is_in_majority(id) and poll_of(site) is some(poll) {
     has_a_leader(scene.phase, id)
-    prove every peer in 0..scene.sites.size { scene.is_peer_on_course(id, poll, peer) }
   }
 }

@@ -13,8 +13,6 @@ pub proof fn has_a_leader(phase: Phase, id: Int) {
   claim any leader in 0..phase.group_of.size {
     phase.are_together(id, leader) and is_leader(phase, leader)
   }
-
-  if phase.group_of.find(phase.group_of[id]) is some(first) { prove is_leader(phase, first) }
 }
 
 // What a site can tell from a tally of exactly its own group.
@@ -26,12 +24,4 @@ pub proof fn tally_of_group(phase: Phase, tally: Tally, id: Int) {
 
   claim tally.is_majority() == phase.is_in_majority(id)
   claim is_first_of_majority(tally, id) == is_leader(phase, id)
-
-  counts_agree(tally.answered, phase.group_of, phase.group_of[id])
-}
-
-proof fn counts_agree(answered: [Bool], group_of: [Size?], group: Size?) {
-  require answered.size == group_of.size
-  require every peer, other in group_of { answered[peer] == (other == group) }
-  claim answered.count(has_answered => has_answered) == group_of.count(other => other == group)
 }
