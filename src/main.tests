@@ -31,25 +31,26 @@ test "a majority finishes without the coordinator, and a minority says why it wa
 }
 
 // A command line, and a line that it prints.
-table Example  | arguments: Str              | line: Str {
-  no_phases    | "yes,yes"                   | "Result: sites 1-2 committed."
-  one_site     | "yes"                       | "Result: site 1 committed."
-  no_vote      | "yes,no,yes"                | "site 2  aborted  voted no"
-  never_asked  | "yes,yes,yes 2"             | "site 2  aborted    timed out before the voting finished"
-  missing_vote | "yes,yes,yes 1,2"           | "site 1  aborted    timed out before the voting finished"
-  not_started  | "yes,yes all:0"             | "site 2  not voted  waiting for the request to vote"
-  collecting   | "yes,yes,yes 1,2:2"         | "site 1  voted yes  waiting for votes from site 3"
-  stamped      | "yes,yes all:3"             | "site 2  tentative commit (attempt 1)  waiting for site 1's decision in attempt 1"
-  restarted    | "yes,yes all:2 none all:0"  | "site 1  voted yes  restarted, and waiting to time out"
-  nominee      | "yes,yes,yes all:2 2,3:4"   | "site 2  voted yes  heard a majority, and will stand when it times out"
-  deferring    | "yes,yes,yes all:2 2,3:4"   | "site 3  voted yes  waiting for site 2 to stand"
-  standing     | "yes,yes,yes all:2 2,3:5"   | "site 2  voted yes  waiting to be elected for attempt 2 (has 0, needs 2)"
-  voting       | "yes,yes"                   | "round 1  sites 1-2 voted yes"
-  proposing    | "yes,yes"                   | "round 2  site 1 proposed commit in attempt 1: every site voted yes"
-  no_attempt   | "yes,yes,yes all:2 2,3:8"   | "round 8  site 2 proposed abort in attempt 2: a majority elected it, and reported no attempt"
-  catching_up  | "yes,yes,yes all:3 1,2 2,3" | "round 2  site 2 answered with the outcome"
-  elected      | "yes,yes,yes all:2 2,3:7"   | "site 2  voted yes  elected for attempt 2, and waiting for any more reports"
-  backing      | "yes,yes,yes all:2 2,3:6"   | "site 3  voted yes  waiting for site 2's proposal in attempt 2"
+table Example  | arguments: Str                          | line: Str {
+  no_phases    | "yes,yes"                               | "Result: sites 1-2 committed."
+  one_site     | "yes"                                   | "Result: site 1 committed."
+  no_vote      | "yes,no,yes"                            | "site 2  aborted  voted no"
+  never_asked  | "yes,yes,yes 2"                         | "site 2  aborted    timed out before the voting finished"
+  missing_vote | "yes,yes,yes 1,2"                       | "site 1  aborted    timed out before the voting finished"
+  not_started  | "yes,yes all:0"                         | "site 2  not voted  waiting for the request to vote"
+  collecting   | "yes,yes,yes 1,2:2"                     | "site 1  voted yes  waiting for votes from site 3"
+  stamped      | "yes,yes all:3"                         | "site 2  tentative commit (attempt 1)  waiting for site 1's decision in attempt 1"
+  restarted    | "yes,yes all:2 none all:0"              | "site 1  voted yes  restarted, and waiting to time out"
+  nominee      | "yes,yes,yes all:2 2,3:4"               | "site 2  voted yes  heard a majority, and will stand when it times out"
+  deferring    | "yes,yes,yes all:2 2,3:4"               | "site 3  voted yes  waiting for site 2 to stand"
+  standing     | "yes,yes,yes all:2 2,3:5"               | "site 2  voted yes  waiting to be elected for attempt 2 (has 0, needs 2)"
+  voting       | "yes,yes"                               | "round 1  sites 1-2 voted yes"
+  proposing    | "yes,yes"                               | "round 2  site 1 proposed commit in attempt 1: every site voted yes"
+  no_attempt   | "yes,yes,yes all:2 2,3:8"               | "round 8  site 2 proposed abort in attempt 2: a majority elected it, and reported no attempt"
+  catching_up  | "yes,yes,yes all:3 1,2 2,3"             | "round 2  site 2 answered with the outcome"
+  elected      | "yes,yes,yes all:2 2,3:7"               | "site 2  voted yes  elected for attempt 2, and waiting for any more reports"
+  late_backer  | "yes,yes,yes,yes,yes 1-4:1 2-4:5 2-5:1" | "site 5  not voted  waiting for site 2's proposal in attempt 2"
+  backing      | "yes,yes,yes all:2 2,3:6"               | "site 3  voted yes  waiting for site 2's proposal in attempt 2"
 }
 
 test "each state and each act has its words" with scenarios {
