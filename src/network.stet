@@ -97,7 +97,7 @@ pub fn run_phase(edit cluster: Cluster, phase: Phase) -> List<Round> {
     phase.is_running(id) or cluster.sites[id] == Site { ..before, role: :idle }
   }
 
-  // The rounds show how each site came to its new state, and no decision that wasn't made.
+  // The rounds show each site entering its new state, and no decision that wasn't made.
   claim is_true_history(result, old cluster.sites, cluster.sites)
 
   for id, group in phase.group_of {
@@ -141,17 +141,7 @@ pub fn run_phase(edit cluster: Cluster, phase: Phase) -> List<Round> {
 
       break
     } else {
-      prove timeouts < most_timeouts by {
-        prove every id, site in cluster.sites {
-          if timeouts >= most_timeouts and phase.is_running(id) {
-            site.state is :decided(_, _)
-              or (site.role is :calling_roll(roll) and not roll.present.is_majority())
-          }
-        } by {
-          course.ends_settled(scene, id)
-        }
-      }
-
+      prove timeouts < most_timeouts by { course.ends_settled(scene) }
       rounds.push(time_out_all(edit cluster, phase))
       has_timed_out = true
       proof course.after_timeouts(scene, cluster)

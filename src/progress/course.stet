@@ -40,6 +40,7 @@ pub spec fn Scene.at(self, position: Int, next_site: Int) -> Scene {
   Scene { ..self, mail: Mail { messages: @mail.messages, position, next_site } }
 }
 
+// What holds between any two events. The numbers of timeouts below are those in the list above.
 pub spec fn Scene.is_on_course(self) -> Bool {
   opaque
   @sites.size == @phase.group_of.size
@@ -243,15 +244,14 @@ pub proof fn polls_are_complete(scene: Scene, id: Int) {
 }
 
 // By the last round of timeouts, each running site has decided, or else it can't find a majority.
-pub proof fn ends_settled(scene: Scene, id: Int) {
-  require scene.is_on_course(), scene.mail.messages.size == 0, scene.timeouts >= most_timeouts
-  require 0 <= id < scene.sites.size, scene.phase.is_running(id)
-
-  spec site = scene.sites[id]
-  claim is_decided(site) or (site.role is :calling_roll(roll) and not roll.present.is_majority())
-
-  polls_are_complete(scene, id)
-  if scene.phase.is_in_majority(id) and poll_of(site) is some(poll) {
-    has_a_leader(scene.phase, id)
+pub proof fn ends_settled(scene: Scene) {
+  require scene.is_on_course(), scene.mail.messages.size == 0
+  claim every id, site in scene.sites {
+    if scene.timeouts >= most_timeouts and scene.phase.is_running(id) {
+      is_decided(site) or (site.role is :calling_roll(roll) and not roll.present.is_majority())
+    }
+  } by {
+    polls_are_complete(scene, id)
+    if scene.phase.is_in_majority(id) { has_a_leader(scene.phase, id) }
   }
 }
