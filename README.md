@@ -84,8 +84,30 @@ src/safety/.
 - A stand-in proposes only with a majority's backing, and follows the highest-numbered attempt in the
   reports that reached it while it stood.
 
+**Proved of the simulated network,** where timers are shared and slower than messages, for any number
+of sites and whatever phases came before. The claims are in src/network.stet, and the argument for the
+first two is in src/progress/.
+- Every phase ends within 37 rounds, or within N if it has `:N`. It can't panic, unless an attempt
+  number passes 2^63 or a round loses over 2^56 messages. It can still run out of memory.
+- Unless a phase uses up its `:N`, every site in a group that's a majority has decided by its end.
+  This covers one phase. A site that keeps joining and leaving a majority can hold it up (NOTES.md).
+- A message never crosses a partition, or comes from or reaches a site that's down.
+- A lost message stays lost: after a round, only the messages sent in that round are in flight.
+- A site that's down hears nothing and doesn't time out. It keeps its state and attempt numbers, and
+  forgets only what it was counting.
+- The record of a phase's rounds shows each site whose state changed entering its new state, and
+  shows no decision that wasn't made. This stops at the record, before it's put into words.
+
 **Only tested:**
-- A majority that stays connected reaches a decision, provided that timers are slower than messages.
-  This is checked from every state that the simulated network can bring three sites to in three
-  attempts, and on random runs of up to seven sites, some with reordered and repeated messages.
-- The simulated network, reading the arguments, and all that's printed.
+- All that's printed. On random command lines of up to seven sites, the output is read back, and each
+  heading, round, state, reason and the `Result:` line is compared with what the sites did in a plain
+  version of the network. Another test checks that the printed rounds lead to the printed states.
+- The rest of the network: that every message that can arrive does, once, and the count of those that
+  are lost. It's compared with that plain version on random runs.
+- A transaction with no failures commits if every vote is yes. No proof says that anything commits.
+- A site that's left waiting at the end of a phase with no `:N` is really stuck. This is checked for
+  all 15 partitions, from every state that three sites reach in three attempts, and on random runs of
+  up to seven sites.
+- A majority also decides when sites time out one at a time, or when it stays the same over several
+  phases while the other sites change.
+- Reading the arguments.
