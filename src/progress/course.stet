@@ -239,6 +239,7 @@ pub proof fn polls_are_complete(scene: Scene, id: Int) {
   }
 
   if poll_of(scene.sites[id]) is some(poll) and is_fresh(poll.question, scene.timeouts) {
+    // The last two facts follow from the tally being exactly the group.
     tally_of_group(scene.phase, poll.answers, id)
   }
 }
