@@ -258,14 +258,21 @@ test "a majority that stays the same decides, while the other sites split, crash
   expect members.all(id => cluster.sites[id].decision() is not none)
 }
 
-// This is the first open question in NOTES.md.
-test "a site that answers each roll call and then goes down holds up a majority, until it stops" {
+test "a site that answers each roll call and then goes down doesn't hold up a majority" {
   var cluster = all_yes(3, [phase("aaa", 3), phase("...")])
   for _ in 0..50 {
     for each_phase in [phase(".aa", 1), phase("aaa", 2)] { _ = run_phase(edit cluster, each_phase) }
   }
 
-  expect decisions(cluster) == [none, none, none]
-  _ = run_phase(edit cluster, phase(each(".aa", "aaa")))
+  expect decisions(cluster)[1..] == [:commit, :commit]
+}
+
+test "a site that stands again and again, and is cut off each time, doesn't hold up a majority" {
+  var cluster = all_yes(3, [phase("aaa", 3), phase("...")])
+  for _ in 0..50 {
+    // Site 1 is there for the roll call and for its candidacy, but never hears the reports.
+    for each_phase in [phase("aaa", 5), phase("baa", 1)] { _ = run_phase(edit cluster, each_phase) }
+  }
+
   expect decisions(cluster)[1..] == [:commit, :commit]
 }
