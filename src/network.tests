@@ -276,3 +276,81 @@ test "a site that stands again and again, and is cut off each time, doesn't hold
 
   expect decisions(cluster)[1..] == [:commit, :commit]
 }
+
+// All that can happen next while these sites stay together. Each of the others joins them, is cut
+// off or is down, either for a round or for no time at all.
+fn moves_around(members: [SiteId], site_count: Size) -> List<Phase> {
+  var splits: List<Text> = [""]
+  for id in 0..site_count {
+    places: List<Text> = if members.has(id) { ["a"] } else { ["a", "b", "c", "."] }
+    splits = splits.flat_map(groups => places.map(place => groups + place))
+  }
+
+  splits.flat_map(groups => [phase(groups, 0), phase(groups, 1)])
+}
+
+// The spec sets no limit. This one only has to tell a delay from a wait that never ends.
+const patience = 100
+
+// Tries every sequence of moves, and expects the members to have decided by the end of each.
+fn expect_cannot_be_held_up(start: Cluster, members: [SiteId]) {
+  moves = moves_around(members, start.sites.size)
+  var pending: List<(Cluster, Int)> = [(start, 0)]
+  var seen = Set<(List<Site>, List<Message>, Int)>()
+  while pending.pop() is some((before, elapsed)) {
+    if members.all(id => before.sites[id].decision() is not none) { continue }
+    expect elapsed < patience
+    for move in moves {
+      var after = copy before
+      later = elapsed + run_phase(edit after, move).size
+      if seen.add((after.sites, after.in_flight, later)) { pending.push((after, later)) }
+    }
+  }
+}
+
+test "whatever came before, and whatever one other site does, a connected majority decides" (
+  seed: u32,
+) {
+  var rng = random.new(seed)
+  run = draw_run(edit rng)
+  site_count = run.votes.size
+  if site_count < 3 { return }
+  var cluster = Cluster(run.votes)
+  for each_phase in run.phases {
+    _ = run_phase(edit cluster, each_phase)
+    members = rng.sample(cluster.sites.map(site => site.id), site_count - 1)
+    expect_cannot_be_held_up(cluster, members)
+  }
+}
+
+test "two sites can't hold up the other three by taking turns" {
+  first = each(0..4)
+  second = each(first + 1..5)
+  cluster = all_yes(5, [phase("aaaaa", 3), phase(".....")])
+  members = cluster.sites.map(site => site.id).filter(id => id != first and id != second)
+  expect_cannot_be_held_up(cluster, members)
+}
+
+test "a bare majority of up to seven sites decides, while the others repeat any moves" (seed: u32) {
+  var rng = random.new(seed)
+  run = draw_run(edit rng)
+  var start = Cluster(run.votes)
+  for each_phase in run.phases.first_items(1 + rng.below(4)) {
+    _ = run_phase(edit start, each_phase)
+  }
+
+  site_count = run.votes.size
+  members = rng.sample(start.sites.map(site => site.id), site_count / 2 + 1)
+  moves = moves_around(members, site_count)
+  for _ in 0..20 {
+    // The others have to be there for much of the time, or they're never chosen to stand.
+    cycle = [phase("a".repeat(site_count), 1 + rng.below(8))]
+      + List.filled_by(1 + rng.below(3), _ => moves[rng.below(moves.size)])
+    var cluster = copy start
+    for _ in 0..patience {
+      for move in cycle { _ = run_phase(edit cluster, move) }
+    }
+
+    expect members.all(id => cluster.sites[id].decision() is not none)
+  }
+}
