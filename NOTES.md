@@ -1,11 +1,6 @@
 # Notes
 
 ## Open questions about the spec
-- **Must a majority decide while another site keeps joining and leaving it?** Here it needn't. "Stays
-  connected" is read as a group whose members stay the same, and each change counts as interrupting
-  the recovery. In `yes,yes,yes all:3 none 2,3:1 all:2 2,3:1 all:2 …`, sites 2 and 3 are always
-  connected, but site 1 answers each roll call and goes down before it can stand, so they wait for
-  as long as that goes on. The stricter reading would need another way to elect a stand-in.
 - **Must every decision pass through a tentative state?** The spec says that sites pass through one
   before deciding. Here a commit always needs a majority in tentative commit, and a stand-in's abort
   a majority in tentative abort. But as in ordinary three-phase commit, three kinds of site decide
@@ -24,12 +19,12 @@
    that it hears about.
 5. Nothing commits until a majority has been in tentative commit in the same attempt.
 6. A majority that stays connected, with messages arriving, reaches a decision, however often
-   recovery was interrupted before.
+   recovery was interrupted before, and whatever the other sites do meanwhile.
 7. Every phase ends, even with no `:N`.
 8. A message arrives only if its sender and recipient are up and in the same group in the round after
    it was sent. Otherwise it's lost for good.
 9. A site that's down does nothing. It keeps its state and its attempt numbers, and forgets what it
-   was counting.
+   was counting, including its streak.
 10. The rounds, the states and the `Result:` line that are printed are what the sites really did.
 
 ## Other rules that a user would notice
@@ -37,5 +32,6 @@
 - A site's message to itself takes a round too, so a leader stamps its own proposal with the others.
 - Timers are shared: no site times out while any message is in flight, even in another group.
 - A candidate listens for reports until it times out, even if it already has a majority.
+- Following another site's attempt neither adds to a site's streak nor ends it.
 - A phase with `:N` ends sooner if every running site has decided or can't find a majority.
 - Sites that do the same thing in a round share a line, which names each of them once.

@@ -66,7 +66,10 @@ grow with the square of the number of sites: a recovery among 1,000 takes under 
 2. A site that gets a proposal enters that tentative state, stamps it with the attempt, and
    acknowledges it. Once a majority has, the leader decides and tells everyone.
 3. A site that times out calls the roll. A site that has decided answers with the outcome. If a
-   majority answers, the lowest-numbered of them stands for a new, higher attempt.
+   majority answers, and none of them is already standing or proposing, the one with the longest
+   *streak* stands for a new, higher attempt. On a tie, the lowest-numbered does. A site's streak is
+   how many times in a row a majority has answered it since it last crashed, so a site that comes and
+   goes falls behind those that stay connected.
 4. Each site backs one candidate for an attempt, reports its stamp, and from then on ignores earlier
    attempts. A candidate with a majority is the stand-in. It proposes the direction of the latest
    stamp reported, or abort if there's none, and step 2 follows.
@@ -88,13 +91,13 @@ src/safety/.
 of sites and whatever phases came before. The claims are in src/network.stet, and the argument for the
 first two is in src/progress/.
 - Every phase ends within 37 rounds, or within N if it has `:N`. It can't panic, unless an attempt
-  number passes 2^63 or a round loses over 2^56 messages. It can still run out of memory.
+  number or a streak passes 2^63, or a round loses over 2^56 messages. It can still run out of memory.
 - Unless a phase uses up its `:N`, every site in a group that's a majority has decided by its end.
-  This covers one phase. A site that keeps joining and leaving a majority can hold it up (NOTES.md).
+  This covers one phase. A majority that stays connected over several is only tested.
 - A message never crosses a partition, or comes from or reaches a site that's down.
 - A lost message stays lost: after a round, only the messages sent in that round are in flight.
 - A site that's down hears nothing and doesn't time out. It keeps its state and attempt numbers, and
-  forgets only what it was counting.
+  forgets only what it was counting, including its streak.
 - The record of a phase's rounds shows each site whose state changed entering its new state, and
   shows no decision that wasn't made. This stops at the record, before it's put into words.
 
@@ -106,8 +109,10 @@ first two is in src/progress/.
   are lost. It's compared with that plain version on random runs.
 - A transaction with no failures commits if every vote is yes. No proof says that anything commits.
 - A site that's left waiting at the end of a phase with no `:N` is really stuck. This is checked for
-  all 15 partitions, from every state that three sites reach in three attempts, and on random runs of
-  up to seven sites.
-- A majority also decides when sites time out one at a time, or when it stays the same over several
-  phases while the other sites change.
+  all 15 partitions, from the states that three sites reach in three attempts, and on random runs of
+  up to seven sites. Where states differ only in their streaks, one of them is tried.
+- A majority that stays connected decides even while other sites keep joining it, leaving and
+  crashing. Every such sequence is tried for one other site, from random states, and for two sites
+  of five, from one state. Random repeating sequences are tried on up to seven sites.
+- A majority also decides when sites time out one at a time.
 - Reading the arguments.

@@ -106,7 +106,7 @@ pub fn Cluster.time_out(edit self, id: SiteId) -> Message? {
 
 pub fn Cluster.crash(edit self, id: SiteId) {
   require id < @sites.size
-  claim @sites == (old @sites).with_item_at(id, Site { ..(old @sites)[id], role: :idle })
+  claim @sites == (old @sites).with_item_at(id, Site { ..(old @sites)[id], role: :idle, streak: 0 })
   claim @in_flight == old @in_flight
 
   @sites[id].crash()

@@ -62,6 +62,15 @@ test "each state and each act has its words" with scenarios {
   })
 }
 
+test "a site whose roll call finds a candidate waits for it to finish" with scenarios {
+  with_tool(() => {
+    stdout = run_command("-q yes,yes,yes all:2 none:0 1,2:5 1/2,3:3 1,2:3").stdout
+    expect stdout.contains(
+      "site 1  tentative commit (attempt 1)  waiting for site 2 to finish its attempt\n"
+    )
+  })
+}
+
 test "a mistake is reported before anything runs" with scenarios {
   (arguments, message) = each(
     ("yes,maybe", "votes: a vote is yes or no, not 'maybe'"),

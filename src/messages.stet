@@ -6,6 +6,12 @@ pub type Direction = commit | abort
 // Attempt 1 is the coordinator's. Each stand-in is elected for a later one.
 pub type Attempt = Int
 
+// How many times in a row a majority has answered a site, since it last crashed.
+pub type Streak = Int where it >= 0
+
+// How fit a site is to be the stand-in. It's leading while it stands or proposes.
+pub data Rank { is_leading: Bool, streak: Streak }
+
 // A tentative commit or abort, with the attempt that proposed it.
 pub data Stamp { direction: Direction, attempt: Attempt }
 
@@ -20,7 +26,7 @@ pub type Body =
   | yes_vote
   | veto  // The sender voted no or gave up on the voting, so commit will never be proposed.
   | roll_call
-  | present(Attempt)  // The latest attempt that the sender has joined.
+  | present(Attempt, Rank)  // The latest attempt that the sender has joined, and its rank.
   | candidacy(Attempt)
   | report(Attempt, Stamp?)  // A vote for the candidate, with the sender's tentative state.
   | proposal(Stamp)

@@ -2,9 +2,9 @@
 // if there are none, every running site times out. So timers are slower than messages.
 import ./cluster { Cluster }
 import ./messages { Attempt, Direction, Message, Stamp }
-import ./progress/course { between_rounds, have_timed_out, most_timeouts }
+import ./progress/course { Stage, between_rounds, have_timed_out, most_timeouts }
 import ./progress/polls { lifetime }
-import ./site { Grounds, Site, State, attempt_after }
+import ./site { Grounds, Site, State, attempt_after, streak_after }
 import ./tally { SiteId }
 
 // One partition of the sites, and how long it lasts.
@@ -77,8 +77,8 @@ pub fn run_phase(edit cluster: Cluster, phase: Phase) -> List<Round> {
   claim result.size <= 37
   claim if phase.max_rounds is some(limit) { result.size <= limit }
 
-  // Nor does it end by a panic, unless an attempt number or a count of lost messages overflows.
-  claim never panics except [attempt_after, Round.count_loss]
+  // Nor does it end by a panic, unless an attempt number, a streak or a count of losses overflows.
+  claim never panics except [attempt_after, streak_after, Round.count_loss]
 
   // Unless the phase is cut short, every site in a connected majority decides.
   claim result.size == phase.max_rounds or every id, site in cluster.sites {
@@ -94,7 +94,7 @@ pub fn run_phase(edit cluster: Cluster, phase: Phase) -> List<Round> {
   claim before Cluster.time_out(_, id) { phase.is_running(id) }
   claim before Cluster.crash(_, id) { not phase.is_running(id) }
   claim cluster.sites.size == phase.group_of.size and every id, before in old cluster.sites {
-    phase.is_running(id) or cluster.sites[id] == Site { ..before, role: :idle }
+    phase.is_running(id) or cluster.sites[id] == Site { ..before, role: :idle, streak: 0 }
   }
 
   // The rounds show each site entering its new state, and no decision that wasn't made.
@@ -105,7 +105,7 @@ pub fn run_phase(edit cluster: Cluster, phase: Phase) -> List<Round> {
     invariant every other, before in old cluster.sites {
       cluster.sites[other]
         == if other < id and not phase.is_running(other) {
-          Site { ..before, role: :idle }
+          Site { ..before, role: :idle, streak: 0 }
         } else {
           before
         }
@@ -116,22 +116,22 @@ pub fn run_phase(edit cluster: Cluster, phase: Phase) -> List<Round> {
 
   var rounds = List<Round>(), has_timed_out = false
   spec start = cluster.sites
-  spec var timeouts = 0
+  spec var stage = Stage {}
   while rounds.size != phase.max_rounds {
     invariant phase.spares_down_sites(start, cluster.sites)
     invariant is_true_history(rounds, start, cluster.sites)
-    invariant 0 <= timeouts <= most_timeouts and has_timed_out == (timeouts > 0)
-    invariant rounds.size <= last_round(timeouts) and every message in cluster.in_flight {
-      rounds.size + lifetime(message.body) <= last_round(timeouts)
+    invariant 0 <= stage.timeouts <= most_timeouts and has_timed_out == (stage.timeouts > 0)
+    invariant rounds.size <= last_round(stage.timeouts) and every message in cluster.in_flight {
+      rounds.size + lifetime(message.body) <= last_round(stage.timeouts)
     }
 
     invariant if phase.max_rounds is some(limit) { rounds.size <= limit }
-    invariant between_rounds(cluster, phase, timeouts).is_on_course()
+    invariant between_rounds(cluster, phase, stage).is_on_course()
     decreases 37 - rounds.size
 
-    spec scene = between_rounds(cluster, phase, timeouts)
+    spec scene = between_rounds(cluster, phase, stage)
     if not cluster.in_flight.is_empty() {
-      rounds.push(deliver_all(edit cluster, phase, proof_only(timeouts)))
+      rounds.push(deliver_all(edit cluster, phase, proof_only(stage)))
     } else if is_settled(cluster, phase, has_timed_out) {
       prove every id, site in cluster.sites {
         if phase.is_in_majority(id) { site.state is :decided(_, _) }
@@ -141,11 +141,11 @@ pub fn run_phase(edit cluster: Cluster, phase: Phase) -> List<Round> {
 
       break
     } else {
-      prove timeouts < most_timeouts by { course.ends_settled(scene) }
+      prove stage.timeouts < most_timeouts by { course.ends_settled(scene) }
       rounds.push(time_out_all(edit cluster, phase))
       has_timed_out = true
       proof course.after_timeouts(scene, cluster)
-      spec timeouts += 1
+      spec stage = scene.next_stage(cluster.sites)
     }
   }
 
@@ -188,10 +188,10 @@ spec fn Phase.spares_down_sites(self, before: [Site], after: [Site]) -> Bool {
   after.size == before.size and every id, site in before { @is_running(id) or after[id] == site }
 }
 
-fn deliver_all(edit cluster: Cluster, phase: Phase, timeouts: ProofOnly<Int>) -> Round {
+fn deliver_all(edit cluster: Cluster, phase: Phase, stage: ProofOnly<Stage>) -> Round {
   proved require phase.group_of.size == cluster.sites.size
-  proved require between_rounds(cluster, phase, timeouts).is_on_course()
-  claim between_rounds(cluster, phase, timeouts).is_on_course()
+  proved require between_rounds(cluster, phase, stage).is_on_course()
+  claim between_rounds(cluster, phase, stage).is_on_course()
   claim phase.spares_down_sites(old cluster.sites, cluster.sites)
   claim is_true_history([result], old cluster.sites, cluster.sites)
 
@@ -203,7 +203,7 @@ fn deliver_all(edit cluster: Cluster, phase: Phase, timeouts: ProofOnly<Int>) ->
   // Responses join the end of the list, and wait for the next round.
   count = cluster.in_flight.size
   for position in 0..count {
-    invariant between_rounds(cluster, phase, timeouts).at(position, 0).is_on_course()
+    invariant between_rounds(cluster, phase, stage).at(position, 0).is_on_course()
     invariant is_true_history([round], old cluster.sites, cluster.sites)
     invariant phase.spares_down_sites(old cluster.sites, cluster.sites)
     invariant (old cluster.in_flight).is_prefix_of(cluster.in_flight),
@@ -212,18 +212,18 @@ fn deliver_all(edit cluster: Cluster, phase: Phase, timeouts: ProofOnly<Int>) ->
     message = cluster.in_flight[position]
     (first, end) = if message.to is :only(id) { (id, id + 1) } else { (0, cluster.sites.size) }
     proof course.after_skipping(
-      between_rounds(cluster, phase, timeouts).at(position, 0),
+      between_rounds(cluster, phase, stage).at(position, 0),
       position,
       first,
     )
     for to in first..end {
-      invariant between_rounds(cluster, phase, timeouts).at(position, to).is_on_course()
+      invariant between_rounds(cluster, phase, stage).at(position, to).is_on_course()
       invariant is_true_history([round], old cluster.sites, cluster.sites)
       invariant phase.spares_down_sites(old cluster.sites, cluster.sites)
       invariant (old cluster.in_flight).is_prefix_of(cluster.in_flight),
         are_new(cluster.in_flight, count, old cluster.in_flight)
 
-      spec scene = between_rounds(cluster, phase, timeouts).at(position, to)
+      spec scene = between_rounds(cluster, phase, stage).at(position, to)
       if phase.connects(message.from, to) {
         had_decided = cluster.sites[to].decision() is not none
         sent = cluster.deliver(position, to)
@@ -235,11 +235,11 @@ fn deliver_all(edit cluster: Cluster, phase: Phase, timeouts: ProofOnly<Int>) ->
       }
     }
 
-    spec scene = between_rounds(cluster, phase, timeouts).at(position, end)
+    spec scene = between_rounds(cluster, phase, stage).at(position, end)
     proof course.after_skipping(scene, position + 1, 0)
   }
 
-  proof course.after_discarding(between_rounds(cluster, phase, timeouts).at(count, 0))
+  proof course.after_discarding(between_rounds(cluster, phase, stage).at(count, 0))
   cluster.discard_oldest(count)
   round
 }
@@ -298,7 +298,7 @@ fn act_behind(site: Site, sent: Message) -> Act {
   match (sent.body, sent.to, site.role, site.state) {
     (:yes_vote, _, _, _) => :voted_yes
     (:roll_call, _, _, _) => :called_roll
-    (:present(_), _, _, _) => :answered_roll
+    (:present(_, _), _, _, _) => :answered_roll
     (:candidacy(attempt), _, _, _) => :stood(attempt)
     (:report(attempt, stamp), :only(candidate), _, _) => :backed(candidate, attempt, stamp)
     (:proposal(stamp), _, :proposing(proposal), _) => :proposed(stamp, proposal.basis)

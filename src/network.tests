@@ -86,6 +86,29 @@ fn expect_safe(votes: [Vote], before: Cluster, after: Cluster) {
   for id, outcome in decisions(before) { expect outcome is none or outcome == outcomes[id] }
 }
 
+fn sites_without_streaks(cluster: Cluster) -> List<Site> {
+  var sites = copy cluster.sites
+  for edit site in sites {
+    site.streak = 0
+    :calling_roll(roll) = edit site.role else continue
+    roll.favorite.rank.streak = 0
+
+    // Streaks choose the favorite, but without a majority it's never nominated.
+    if not roll.present.is_majority() { roll.favorite.id = site.id }
+  }
+
+  sites
+}
+
+fn messages_without_streaks(cluster: Cluster) -> List<Message> {
+  var messages = copy cluster.in_flight
+  for edit message in messages {
+    if edit message.body is :present(_, rank) { rank.streak = 0 }
+  }
+
+  messages
+}
+
 // Lets a partition last, and expects each majority in it to decide, and any others to be truly
 // stuck.
 fn expect_settles(start: Cluster, groups: Str) {
@@ -97,12 +120,13 @@ fn expect_settles(start: Cluster, groups: Str) {
     if is_majority { expect outcomes[id] is not none }
   }
 
-  settled = copy cluster.sites
+  // A site that's stuck loses its streak at its next timeout, and nothing else changes.
+  settled = sites_without_streaks(cluster)
   for _ in 0..3 { _ = run_phase(edit cluster, phase(groups, 1)) }
-  expect cluster.sites == settled
+  expect sites_without_streaks(cluster) == settled
 }
 
-test "from every state that three sites reach in three attempts, they agree and a majority decides" {
+test "from the states that three sites reach in three attempts, they agree and a majority decides" {
   set_time_limit(120s)
   votes = [each(Vote.all), each(Vote.all), each(Vote.all)]
   var pending: List<Cluster> = [Cluster(votes)]
@@ -114,7 +138,10 @@ test "from every state that three sites reach in three attempts, they agree and 
       _ = run_phase(edit after, phase(groups, 1))
       expect_safe(votes, before, after)
       is_in_bounds = after.sites.all(site => site.last_stood <= 3)
-      if is_in_bounds and seen.add((after.sites, after.in_flight)) { pending.push(after) }
+
+      // Of the states that differ only in their streaks, one stands for the rest.
+      key = (sites_without_streaks(after), messages_without_streaks(after))
+      if is_in_bounds and seen.add(key) { pending.push(after) }
     }
   }
 }
@@ -223,7 +250,7 @@ test "a site that's down does nothing, and forgets only what it was counting" (s
   for watched in watch_rounds(seed) {
     for id, group in watched.group_of {
       if group is not none { continue }
-      expect watched.after.sites[id] == Site { ..watched.before.sites[id], role: :idle }
+      expect watched.after.sites[id] == Site { ..watched.before.sites[id], role: :idle, streak: 0 }
       expect watched.after.in_flight.all(message => message.from != id)
       expect watched.round.acts.all((_, ids) => not ids.has(id))
     }

@@ -18,7 +18,7 @@ pub fn PlainNetwork.new(votes: [Vote]) -> PlainNetwork {
 
 pub fn PlainNetwork.run(edit self, phase: Phase) -> List<PlainRound> {
   for edit site in @sites {
-    if phase.group_of[site.id] is none { site.role = :idle }
+    if phase.group_of[site.id] is none { site = Site { ..site, role: :idle, streak: 0 } }
   }
 
   var rounds = List<PlainRound>(), has_timed_out = false

@@ -158,10 +158,12 @@ fn reason_words(site: Site) -> Text {
       heard = numbers_in(roll.present, true)
       if heard.size < needed {
         "waiting for a majority to answer its roll call (has {heard.size}, needs {needed})"
-      } else if heard[0] == site.id + 1 {
+      } else if roll.favorite.id == site.id {
         "heard a majority, and will stand when it times out"
+      } else if roll.favorite.rank.is_leading {
+        "waiting for site {roll.favorite.id + 1} to finish its attempt"
       } else {
-        "waiting for site {heard[0]} to stand"
+        "waiting for site {roll.favorite.id + 1} to stand"
       }
     }
     (_, :standing(election)) => {

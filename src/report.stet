@@ -130,6 +130,7 @@ fn explain(site: Site) -> Text {
       "waiting for votes from {named(members(votes, have_answered: false))}"
     :calling_roll(roll) => match roll.nominee() {
       none => "waiting for a majority to answer its roll call {progress(roll.present)}"
+      some(id) if roll.favorite.rank.is_leading => "waiting for site {id + 1} to finish its attempt"
       some(id) if id == site.id => "heard a majority, and will stand when it times out"
       some(id) => "waiting for site {id + 1} to stand"
     }

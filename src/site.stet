@@ -2,10 +2,10 @@
 // and it sends at most one message in response to each event.
 //
 // The coordinator collects votes, proposes commit, and decides once a majority has acknowledged
-// that. A site that times out calls the roll. If a majority answers, the lowest-numbered site among
-// them stands for a new attempt, collects reports until it times out again, and goes on as the
+// that. A site that times out calls the roll. If a majority answers, the one with the longest
+// streak stands for a new attempt, collects reports until it times out again, and goes on as the
 // coordinator would.
-import ./messages { Attempt, Body, Direction, Message, Stamp, is_as_late }
+import ./messages { Attempt, Body, Direction, Message, Rank, Stamp, Streak, is_as_late }
 import ./progress/polls { announces, is_responsive, takes_initiative }
 import ./tally { SiteId, Tally }
 
@@ -28,7 +28,10 @@ pub type Role =
   | standing(Election)
   | proposing(Proposal)
 
-pub data RollCall { present: Tally, highest_attempt: Attempt }
+pub data Contender { id: SiteId, rank: Rank }
+
+// `favorite` is the best contender so far, among the caller and the sites that have answered.
+pub data RollCall { present: Tally, highest_attempt: Attempt, favorite: Contender }
 
 // `latest` is the stamp with the highest attempt that any of the backers reported.
 pub data Election { attempt: Attempt, backers: Tally, latest: Stamp? }
@@ -36,7 +39,7 @@ pub data Election { attempt: Attempt, backers: Tally, latest: Stamp? }
 // `basis` is the reported stamp that the proposal follows.
 pub data Proposal { stamp: Stamp, basis: Stamp?, acknowledged: Tally }
 
-// Everything but the role survives a crash.
+// Everything but the role and the streak survives a crash.
 pub data Site {
   id: SiteId,
   site_count: Size,
@@ -45,6 +48,7 @@ pub data Site {
   joined: Attempt = first_attempt,      // The site takes no part in attempts before this one.
   last_stood: Attempt = first_attempt,  // It never stands twice for the same attempt.
   role: Role,
+  streak: Streak = 0,
 }
 
 pub fn Site.new(id: SiteId, site_count: Size, vote: Vote) -> Site {
@@ -127,9 +131,9 @@ pub fn Site.receive(edit self, message: Message) -> Message? {
     :vote_request => @cast_vote()
     :yes_vote => @count_vote(message.from)
     :veto => @adopt(message.from, :abort)
-    :roll_call => @reply(message.from, :present(@joined))
-    :present(attempt) => {
-      @count_present(message.from, attempt)
+    :roll_call => @reply(message.from, :present(@joined, @rank()))
+    :present(attempt, rank) => {
+      @count_present(Contender { id: message.from, rank }, attempt)
       none
     }
     :candidacy(attempt) => @back(message.from, attempt)
@@ -177,6 +181,10 @@ pub fn Site.time_out(edit self) -> Message? {
   // Commit hasn't been proposed, and now it can't be.
   if @state is :not_voted or @role is :collecting_votes(_) { return @veto(:timed_out) }
 
+  if @role.answers() is some(answers) {
+    @streak = if answers.is_majority() { streak_after(@streak) } else { 0 }
+  }
+
   if @role is :calling_roll(roll) and roll.nominee() == @id {
     return @stand(attempt_after(max(roll.highest_attempt, @last_stood)))
   }
@@ -188,17 +196,46 @@ pub fn Site.time_out(edit self) -> Message? {
     return @propose(Stamp { direction, attempt: election.attempt }, basis: election.latest)
   }
 
-  @role = :calling_roll(RollCall { present: Tally(@site_count), highest_attempt: @joined })
+  favorite = Contender { id: @id, rank: Rank { is_leading: false, streak: @streak } }
+  @role =
+    :calling_roll(RollCall { present: Tally(@site_count), highest_attempt: @joined, favorite })
   @broadcast(:roll_call)
 }
 
-pub fn Site.crash(edit self) { @role = :idle }
+pub fn Site.crash(edit self) {
+  @role = :idle
+  @streak = 0
+}
 
 // The site that should stand. Having just one keeps candidates from interrupting each other
 // forever.
 pub fn RollCall.nominee(self) -> SiteId? {
-  if @present.is_majority() { @present.answered.find(true) } else { none }
+  if @present.is_majority() { @favorite.id } else { none }
 }
+
+// A site that's already leading is left to finish. Otherwise the longest streak wins, so that a
+// site that comes and goes falls behind those that stay connected, and can't keep them waiting.
+fn Contender.outranks(self, other: Contender) -> Bool {
+  if @rank.is_leading != other.rank.is_leading { return @rank.is_leading }
+  if @rank.streak != other.rank.streak { return @rank.streak > other.rank.streak }
+  @id < other.id
+}
+
+fn Site.rank(self) -> Rank {
+  Rank { is_leading: @role is :standing(_) | :proposing(_), streak: @streak }
+}
+
+// Who has answered the site's roll call, candidacy or proposal.
+fn Role.answers(self) -> read Tally? {
+  match self {
+    :idle | :following(_) | :collecting_votes(_) => none
+    :calling_roll(roll) => roll.present
+    :standing(election) => election.backers
+    :proposing(proposal) => proposal.acknowledged
+  }
+}
+
+pub fn streak_after(streak: Streak) -> Streak { streak + 1 }
 
 fn Site.cast_vote(edit self) -> Message? {
   if @state is not :not_voted { return none }
@@ -214,9 +251,10 @@ fn Site.count_vote(edit self, voter: SiteId) -> Message? {
   @propose(Stamp { direction: :commit, attempt: first_attempt }, basis: none)
 }
 
-fn Site.count_present(edit self, from: SiteId, joined: Attempt) {
+fn Site.count_present(edit self, contender: Contender, joined: Attempt) {
   :calling_roll(roll) = edit @role else return
-  roll.present.add(from)
+  roll.present.add(contender.id)
+  if contender.outranks(roll.favorite) { roll.favorite = contender }
   roll.highest_attempt = max(roll.highest_attempt, joined)
 }
 

@@ -2,6 +2,10 @@ fn Site.hear(edit self, from: SiteId, body: Body) -> Body? {
   @receive(Message { from, to: :only(@id), body })?.body
 }
 
+fn present(joined: Attempt, streak: Streak = 0, is_leading: Bool = false) -> Body {
+  :present(joined, Rank { is_leading, streak })
+}
+
 // Site 1 of five, which has voted yes and then timed out.
 fn calling_site() -> Site {
   var site = Site(1, 5, :yes)
@@ -13,7 +17,7 @@ fn calling_site() -> Site {
 // The same site, standing for attempt 8.
 fn candidate() -> Site {
   var site = calling_site()
-  for (from, joined) in [(1, 1), (2, 7), (3, 4)] { _ = site.hear(from, :present(joined)) }
+  for (from, joined) in [(1, 1), (2, 7), (3, 4)] { _ = site.hear(from, present(joined)) }
   _ = site.time_out()
   site
 }
@@ -50,8 +54,33 @@ test "a stand-in proposes abort if nobody reports an attempt, and ignores stale 
 
 test "a site doesn't stand without a majority, or if a lower-numbered site answered" {
   var site = calling_site()
-  for from in each([1, 2][..], [0, 1, 2][..]) { _ = site.hear(from, :present(1)) }
+  for from in each([1, 2][..], [0, 1, 2][..]) { _ = site.hear(from, present(1)) }
   expect site.time_out()?.body == :roll_call
+}
+
+test "a longer streak beats a lower number, and a site that's already leading beats both" {
+  var site = calling_site()
+  for from in 0..3 { _ = site.hear(from, present(1)) }
+  _ = site.time_out()
+
+  // This site's streak is now 1, and site 0's is 0.
+  (rival, question) = each(
+    (present(1, streak: 1), Body.candidacy(2)),
+    (present(1, streak: 2), Body.roll_call),
+    (present(1, is_leading: true), Body.roll_call),
+  )
+  for (from, answer) in [(0, present(1)), (1, present(1, streak: 1)), (2, rival)] {
+    _ = site.hear(from, answer)
+  }
+
+  expect site.time_out()?.body == question
+}
+
+test "a streak ends with a crash, or with a question that no majority answers" {
+  var site = candidate()
+  expect site.hear(0, :roll_call) == present(1, streak: 1, is_leading: true)
+  if each(true, false) { site.crash() } else { _ = site.time_out() }
+  expect site.hear(0, :roll_call) == present(1, streak: 0)
 }
 
 test "a site that has backed a candidate ignores rivals and earlier attempts, even after a crash" {

@@ -1,14 +1,16 @@
 // Why every phase ends, with any majority decided. Nothing here is compiled.
 //
 // A phase may start with the sites in any state, since earlier partitions left them with stale
-// polls. Call the lowest-numbered site of a connected majority its leader. Each round of timeouts,
-// once its messages have run out, rules out more:
+// polls. After each round of timeouts, call the steadiest site of a connected majority its leader.
+// A leader stays one for as long as a majority answers it, and for good once it has decided. Each
+// round of timeouts, once its messages have run out, rules out more:
 //
-//   1. A roll call is answered by the caller's whole group and no others, so it nominates the leader.
+//   1. A roll call is answered by the caller's whole group, so only the leader can nominate itself.
 //   2. Only the leader stands.
-//   3. Only the leader proposes, so nobody interrupts it, and its roll call learns every attempt.
+//   3. Only the leader proposes, so nobody interrupts it. Its roll call learns every attempt, and
+//      nominates it.
 //   4. If it stands, it's for a higher attempt than any in its group, and so it's elected.
-//   5. If it proposes, the whole group acknowledges that, and so it decides.
+//   5. If it proposes, the whole group acknowledges that, and so it decides. It stays the leader.
 //   6. It's past calling the roll.
 //   7. It's past standing, and so it decides.
 //   8. The rest of its group call the roll, and are told the outcome.
@@ -18,21 +20,31 @@ import ../network { Phase }
 import ../safety/conduct { with_response }
 import ../site { Site }
 import ../tally { Tally }
-import ./groups { has_a_leader, is_leader, tally_of_group }
+import ./groups { is_as_steady, nobody, only_one_majority, steadiest, tally_of_group }
 import ./mail { Mail }
 import ./polls {
-  Poll, bid_in, is_collecting_votes, is_decided, is_first_of_majority, is_responsive, must_answer,
-  poll_of, takes_initiative,
+  Poll, as_contender, bid_in, is_collecting_votes, is_decided, is_leading, is_preferred,
+  is_responsive, must_answer, poll_of, takes_initiative,
 }
 
 pub const most_timeouts = 8
 
-// A phase, between two of its events. `timeouts` counts its rounds of timeouts so far.
-pub spec data Scene { phase: Phase, timeouts: Int, sites: [Site], mail: Mail }
+// How many rounds of timeouts a phase has had, and its leader since the last of them.
+pub spec data Stage { timeouts: Int = 0, leader: Int = nobody }
 
-pub spec fn between_rounds(cluster: Cluster, phase: Phase, timeouts: Int) -> Scene {
+// A phase, between two of its events.
+pub spec data Scene { phase: Phase, timeouts: Int, leader: Int, sites: [Site], mail: Mail }
+
+pub spec fn between_rounds(cluster: Cluster, phase: Phase, stage: Stage) -> Scene {
   mail = Mail { messages: cluster.in_flight, position: 0, next_site: 0 }
-  Scene { phase, timeouts, sites: cluster.sites, mail }
+  Scene { phase, timeouts: stage.timeouts, leader: stage.leader, sites: cluster.sites, mail }
+}
+
+// The stage that begins once the sites have timed out, and have become `after`.
+pub spec fn Scene.next_stage(self, after: [Site]) -> Stage {
+  has_decided = @timeouts > 0 and 0 <= @leader < after.size and is_decided(after[@leader])
+  leader = if has_decided { @leader } else { steadiest(@phase, after, after.size) }
+  Stage { timeouts: @timeouts + 1, leader }
 }
 
 // The same scene, with the network at another point in its round.
@@ -46,19 +58,33 @@ pub spec fn Scene.is_on_course(self) -> Bool {
   @sites.size == @phase.group_of.size
     and (every id, site in @sites { site.id == id })
     and if @timeouts > 0 {
-      (every message in @mail.messages { @is_message_on_course(message) })
+      (@leader == nobody or @phase.is_running(@leader))
+        and (@leader == nobody or is_decided(@sites[@leader]) or @is_leader_steadiest())
+        and (every message in @mail.messages { @is_message_on_course(message) })
         and every id in 0..@sites.size {
           if @phase.is_running(id) { @is_site_on_course(id) }
         }
     }
 }
 
+pub spec fn Scene.is_leader_steadiest(self) -> Bool {
+  every id in 0..@sites.size {
+    if @phase.are_together(id, @leader) { is_as_steady(@sites, @leader, id) }
+  }
+}
+
 pub spec fn Scene.is_message_on_course(self, message: Message) -> Bool {
-  is_from_leader = is_leader(@phase, message.from)
-  message.from < @sites.size
-    and (if message.body is :present(_) and is_from_leader { @timeouts < 8 })
+  if message.from >= @sites.size { return false }
+  sender = @sites[message.from]
+  is_from_leader = message.from == @leader
+  (if message.body is :present(_, rank) {
+    rank.streak == sender.streak
+      and (if is_from_leader { @timeouts < 8 and @is_leader_steadiest() })
+      and if rank.is_leading {
+        (is_from_leader or @timeouts < 3) and (is_leading(sender) or poll_of(sender) is none)
+      }
+  })
     and if bid_in(message.body) is not none and @timeouts >= 3 {
-      sender = @sites[message.from]
       is_from_leader
         and @timeouts < 8
         and (is_decided(sender)
@@ -69,14 +95,20 @@ pub spec fn Scene.is_message_on_course(self, message: Message) -> Bool {
 pub spec fn Scene.is_site_on_course(self, id: Int) -> Bool {
   0 <= id < @sites.size
     and not is_collecting_votes(@sites[id])
+    and @phase.is_in_majority(id) == @phase.are_together(id, @leader)
     and if poll_of(@sites[id]) is some(poll) {
       poll.answers.answered.size == @sites.size
         and not (poll.question is :proposal(_) and poll.answers.is_majority())
-        and is_timely(poll.question, is_leader(@phase, id), @timeouts)
+        and is_timely(poll.question, id == @leader, @timeouts)
+        and (if poll.favorite is some(favorite) and favorite != as_contender(@sites[id]) {
+          favorite.id != id
+            and is_preferred(favorite, as_contender(@sites[id]))
+            and not @is_surveying(id, poll)
+        })
         and (every peer in 0..@sites.size { @is_peer_on_course(id, poll, peer) })
         and if @is_surveying(id, poll) {
           every message in @mail.messages {
-            if message.body is :present(joined)
+            if message.body is :present(joined, _)
                 and message.from < @sites.size
                 and @phase.are_together(id, message.from) {
               @sites[message.from].joined <= joined
@@ -84,17 +116,17 @@ pub spec fn Scene.is_site_on_course(self, id: Int) -> Bool {
           }
         }
     } else {
-      is_follower = @phase.is_in_majority(id) and not is_leader(@phase, id)
+      is_follower = @phase.is_in_majority(id) and id != @leader
       is_decided(@sites[id]) or @timeouts < 3 or (is_follower and @timeouts < 8)
     }
 }
 
 // Whether a site may still be asking this question, after so many rounds of timeouts.
-pub spec fn is_timely(question: Body, is_leading: Bool, timeouts: Int) -> Bool {
+pub spec fn is_timely(question: Body, is_leader: Bool, timeouts: Int) -> Bool {
   match question {
-    :roll_call => not is_leading or timeouts < 6
-    :candidacy(_) => timeouts < if is_leading { 7 } else { 2 }
-    else => timeouts < if is_leading { 8 } else { 3 }
+    :roll_call => not is_leader or timeouts < 6
+    :candidacy(_) => timeouts < if is_leader { 7 } else { 2 }
+    else => timeouts < if is_leader { 8 } else { 3 }
   }
 }
 
@@ -109,7 +141,7 @@ pub spec fn is_fresh(question: Body, timeouts: Int) -> Bool {
 
 // Whether this is a leader's roll call that no rival can put out of date.
 pub spec fn Scene.is_surveying(self, id: Int, poll: Poll) -> Bool {
-  poll.question is :roll_call and is_leader(@phase, id) and @timeouts >= 3
+  poll.question is :roll_call and id == @leader and @timeouts >= 3
 }
 
 pub spec fn Scene.is_peer_on_course(self, id: Int, poll: Poll, peer: Int) -> Bool {
@@ -123,7 +155,9 @@ pub spec fn Scene.is_peer_on_course(self, id: Int, poll: Poll, peer: Int) -> Boo
     and (if has_answered and @is_surveying(id, poll) {
       @sites[peer].joined <= poll.highest_attempt
     })
-    and (if has_answered and is_leader(@phase, peer) { @timeouts < 8 })
+    and if has_answered and peer == @leader {
+      @timeouts < 8 and (id == @leader or poll.favorite?.id != id)
+    }
 }
 
 // Whether a peer's answer has been counted, is on its way, or is sure to be sent.
@@ -213,8 +247,15 @@ pub proof fn after_timeouts(scene: Scene, after: Cluster) {
   require scene.is_on_course(), scene.mail.messages.size == 0, scene.timeouts >= 0
   require have_timed_out(scene.sites, after, scene.phase, scene.sites.size)
 
-  spec later = between_rounds(after, scene.phase, scene.timeouts + 1)
+  spec later = between_rounds(after, scene.phase, scene.next_stage(after.sites))
   claim later.is_on_course()
+
+  if later.leader != nobody { only_one_majority(scene.phase, later.leader) }
+  if scene.timeouts > 0 and scene.leader != nobody {
+    polls_are_complete(scene, scene.leader)
+    prove is_leading(after.sites[scene.leader]) == false or later.leader == scene.leader
+    prove scene.timeouts < 5 or later.leader == scene.leader
+  }
 
   prove every id in 0..scene.sites.size {
     if scene.phase.is_running(id) { later.is_site_on_course(id) }
@@ -235,11 +276,10 @@ pub proof fn polls_are_complete(scene: Scene, id: Int) {
         has_answered == scene.phase.are_together(id, peer)
       })
       and poll.answers.is_majority() == scene.phase.is_in_majority(id)
-      and is_first_of_majority(poll.answers, id) == is_leader(scene.phase, id)
   }
 
   if poll_of(scene.sites[id]) is some(poll) and is_fresh(poll.question, scene.timeouts) {
-    // The last two facts follow from the tally being exactly the group.
+    // The last fact follows from the tally being exactly the group.
     tally_of_group(scene.phase, poll.answers, id)
   }
 }
@@ -253,6 +293,5 @@ pub proof fn ends_settled(scene: Scene) {
     }
   } by {
     polls_are_complete(scene, id)
-    if scene.phase.is_in_majority(id) { has_a_leader(scene.phase, id) }
   }
 }

@@ -1,17 +1,39 @@
 // Facts about the groups of a partition. Nothing here is compiled.
 import ../network { Phase }
+import ../site { Site }
 import ../tally { Tally }
-import ./polls { is_first_of_majority }
 
-// Whether this is the lowest-numbered site of a connected majority.
-pub spec fn is_leader(phase: Phase, id: Int) -> Bool {
-  phase.is_in_majority(id) and every other in 0..id { not phase.are_together(id, other) }
+// The leader of a partition that has no majority.
+pub const nobody = -1
+
+// Whether `a` has the longer streak, or the same streak and a number that's no higher.
+pub spec fn is_as_steady(sites: [Site], a: Int, b: Int) -> Bool {
+  0 <= a < sites.size
+    and 0 <= b < sites.size
+    and (sites[a].streak > sites[b].streak or (sites[a].streak == sites[b].streak and a <= b))
 }
 
-pub proof fn has_a_leader(phase: Phase, id: Int) {
-  require phase.is_in_majority(id)
-  claim any leader in 0..phase.group_of.size {
-    phase.are_together(id, leader) and is_leader(phase, leader)
+// The steadiest of the sites before `end` that are in a connected majority.
+pub spec fn steadiest(phase: Phase, sites: [Site], end: Int) -> Int {
+  require end <= sites.size
+  claim result == nobody or (result < end and phase.is_in_majority(result))
+  claim every id in 0..end {
+    if phase.is_in_majority(id) { is_as_steady(sites, result, id) }
+  }
+
+  if end <= 0 { return nobody }
+  best = steadiest(phase, sites, end - 1)
+  if phase.is_in_majority(end - 1) and not is_as_steady(sites, best, end - 1) {
+    end - 1
+  } else {
+    best
+  }
+}
+
+pub proof fn only_one_majority(phase: Phase, leader: Int) {
+  require phase.is_in_majority(leader)
+  claim every id in 0..phase.group_of.size {
+    phase.is_in_majority(id) == phase.are_together(id, leader)
   }
 }
 
@@ -23,5 +45,4 @@ pub proof fn tally_of_group(phase: Phase, tally: Tally, id: Int) {
   }
 
   claim tally.is_majority() == phase.is_in_majority(id)
-  claim is_first_of_majority(tally, id) == is_leader(phase, id)
 }

@@ -2,12 +2,17 @@
 //
 // Calling the roll, standing and proposing have the same shape: the site puts a question to
 // everyone, and counts their answers. Here that's called a poll.
-import ../messages { Attempt, Body, Message }
-import ../site { Site }
+import ../messages { Attempt, Body, Message, Rank }
+import ../site { Contender, Site }
 import ../tally { Tally }
 
-// Only a roll call has a `highest_attempt`.
-pub spec data Poll { question: Body, answers: Tally, highest_attempt: Int = 0 }
+// Only a roll call has a `highest_attempt` and a `favorite`.
+pub spec data Poll {
+  question: Body,
+  answers: Tally,
+  highest_attempt: Int = 0,
+  favorite: Contender? = none,
+}
 
 pub spec fn poll_of(site: Site) -> Poll? {
   if site.state is :decided(_, _) { return none }
@@ -17,6 +22,7 @@ pub spec fn poll_of(site: Site) -> Poll? {
       question: :roll_call,
       answers: roll.present,
       highest_attempt: roll.highest_attempt,
+      favorite: roll.favorite,
     }
     :standing(election) => Poll {
       question: :candidacy(election.attempt),
@@ -35,10 +41,25 @@ pub spec fn is_collecting_votes(site: Site) -> Bool {
   not is_decided(site) and site.role is :collecting_votes(_)
 }
 
+pub spec fn is_leading(site: Site) -> Bool {
+  poll_of(site) is some(poll) and poll.question is not :roll_call
+}
+
+pub spec fn as_contender(site: Site) -> Contender {
+  Contender { id: site.id, rank: Rank { is_leading: is_leading(site), streak: site.streak } }
+}
+
+// Whether a roll call would rather nominate `a` than `b`.
+pub spec fn is_preferred(a: Contender, b: Contender) -> Bool {
+  (a.rank.is_leading and not b.rank.is_leading)
+    or (a.rank.is_leading == b.rank.is_leading
+      and (a.rank.streak > b.rank.streak or (a.rank.streak == b.rank.streak and a.id < b.id)))
+}
+
 pub spec fn is_answer(question: Body, body: Body) -> Bool {
   match (question, body) {
     (_, :outcome(_)) => true
-    (:roll_call, :present(_)) => true
+    (:roll_call, :present(_, _)) => true
     (:candidacy(attempt), :report(answered, _)) => answered == attempt
     (:proposal(stamp), :acknowledgment(answered)) => answered == stamp.attempt
     else => false
@@ -72,13 +93,14 @@ pub spec fn lifetime(body: Body) -> Int {
     :yes_vote => 4
     :proposal(_) => 3
     :roll_call | :candidacy(_) | :acknowledgment(_) => 2
-    :veto | :present(_) | :report(_, _) | :outcome(_) => 1
+    :veto | :present(_, _) | :report(_, _) | :outcome(_) => 1
   }
 }
 
 // All that progress needs of a site that receives a message.
 pub spec fn is_responsive(before: Site, message: Message, after: Site, response: Message?) -> Bool {
   after.id == before.id
+    and after.streak == before.streak
     and (if is_decided(before) { after == before })
     and (if is_collecting_votes(after) { is_collecting_votes(before) })
     and (after.joined == before.joined
@@ -93,7 +115,9 @@ pub spec fn is_fit_response(site: Site, message: Message, response: Message?) ->
     and (if must_answer(site, message.body) {
       sent.to == :only(message.from) and is_answer(message.body, sent.body)
     })
-    and (if sent.body is :present(joined) { joined == site.joined and not is_decided(site) })
+    and (if sent.body is :present(joined, rank) {
+      joined == site.joined and rank == as_contender(site).rank and not is_decided(site)
+    })
     and (bid_in(sent.body) is none or is_collecting_votes(site))
 }
 
@@ -114,8 +138,10 @@ pub spec fn counts(before: Poll, message: Message, after: Poll) -> Bool {
     and message.body is not :outcome(_)
     and message.from < before.answers.answered.size
     and after.answers.answered == before.answers.answered.with_item_at(message.from, true)
-    and (if message.body is :present(joined) {
+    and (if message.body is :present(joined, rank) and before.favorite is some(favorite) {
+      newcomer = Contender { id: message.from, rank }
       after.highest_attempt == max(before.highest_attempt, joined)
+        and after.favorite == if is_preferred(newcomer, favorite) { newcomer } else { favorite }
     })
     and not (after.question is :proposal(_) and after.answers.is_majority())
 }
@@ -123,29 +149,29 @@ pub spec fn counts(before: Poll, message: Message, after: Poll) -> Bool {
 // A site that times out decides, or else starts its next poll.
 pub spec fn takes_initiative(before: Site, after: Site) -> Bool {
   if is_decided(before) { return after == before }
-  poll = poll_of(after) else return is_decided(after) and after.joined == before.joined
-  after.joined == before.joined
+  if after.id != before.id or after.joined != before.joined { return false }
+  poll = poll_of(after) else return is_decided(after) and after.streak == before.streak
+  after.streak == next_streak(before)
+    and (if poll.question is :roll_call { poll.favorite == as_contender(after) })
     and poll.answers.answered.size == after.site_count
     and (every has_answered in poll.answers.answered { not has_answered })
     and is_next_question(before.id, poll_of(before), poll.question)
 }
 
+pub spec fn next_streak(site: Site) -> Int {
+  poll = poll_of(site) else return site.streak
+  if poll.answers.is_majority() { site.streak + 1 } else { 0 }
+}
+
 pub spec fn is_next_question(id: Int, previous: Poll?, question: Body) -> Bool {
   poll = previous else return question is :roll_call
   match poll.question {
-    :roll_call if is_first_of_majority(poll.answers, id) =>
+    :roll_call if poll.answers.is_majority() and poll.favorite?.id == id =>
       question is :candidacy(attempt) and attempt > poll.highest_attempt
     :candidacy(attempt) if poll.answers.is_majority() =>
       question is :proposal(stamp) and stamp.attempt == attempt
     else => question is :roll_call
   }
-}
-
-pub spec fn is_first_of_majority(tally: Tally, id: Int) -> Bool {
-  tally.is_majority()
-    and 0 <= id < tally.answered.size
-    and tally.answered[id]
-    and every other in 0..id { not tally.answered[other] }
 }
 
 // Whether a site that has just timed out has sent out its poll's question, and nothing else.
