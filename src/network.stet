@@ -203,6 +203,7 @@ fn deliver_all(edit cluster: Cluster, phase: Phase, stage: ProofOnly<Stage>) -> 
   // Responses join the end of the list, and wait for the next round.
   count = cluster.in_flight.size
   for position in 0..count {
+    // The progress argument holds partway through a round too.
     invariant between_rounds(cluster, phase, stage).at(position, 0).is_on_course()
     invariant is_true_history([round], old cluster.sites, cluster.sites)
     invariant phase.spares_down_sites(old cluster.sites, cluster.sites)

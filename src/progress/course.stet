@@ -253,8 +253,12 @@ pub proof fn after_timeouts(scene: Scene, after: Cluster) {
   if later.leader != nobody { only_one_majority(scene.phase, later.leader) }
   if scene.timeouts > 0 and scene.leader != nobody {
     polls_are_complete(scene, scene.leader)
-    prove is_leading(after.sites[scene.leader]) == false or later.leader == scene.leader
-    prove scene.timeouts < 5 or later.leader == scene.leader
+
+    // A leader is only replaced if it's interrupted or its poll was stale, and then it calls the
+    // roll.
+    prove if is_leading(after.sites[scene.leader]) or scene.timeouts >= 5 {
+      later.leader == scene.leader
+    }
   }
 
   prove every id in 0..scene.sites.size {
