@@ -120,3 +120,11 @@ test "each round of a recovery is told" with scenarios {
     expect stdout.last_bytes(expected.size) == expected
   })
 }
+
+test "a site is shown learning the outcome before it's shown passing it on" with scenarios {
+  with_tool(() => {
+    lines = run_command("yes,yes,yes,yes 1,2,4:1 1/2-4").stdout.lines().map(line => "{line.trim()}")
+    learned = lines.find("sites 2,4 aborted: told by site 3") else panic("they weren't told")
+    expect lines[learned + 1] == "sites 2-4 answered with the outcome"
+  })
+}
