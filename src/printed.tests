@@ -207,6 +207,24 @@ test "the printed rounds lead to the printed states, and bear out their reasons"
   with_tool(() => for _ in 0..5 { expect_coherent(draw_run(edit rng)) })
 }
 
+// Few drawn runs split the sites during the voting, when some give up while others call the roll.
+test "the printed rounds read in order, however the voting of four sites is interrupted"
+    with scenarios {
+  splits: List<List<Size?>> =
+    List.filled_by(8, bits => [0, Size(bits % 2), Size(bits / 2 % 2), Size(bits / 4)])
+  with_tool(
+    () => for first in splits {
+      for second in splits {
+        phases: List<Phase> = [
+          Phase { group_of: first, max_rounds: 1 },
+          Phase { group_of: second, max_rounds: none },
+        ]
+        expect_coherent(Run { votes: [:yes, :yes, :yes, :yes], phases })
+      }
+    }
+  )
+}
+
 // Looks only at the output, so it doesn't share any mistake in how a site keeps its own records.
 fn expect_coherent(run: Run) {
   transcript = print(run.arguments())
@@ -215,10 +233,11 @@ fn expect_coherent(run: Run) {
     for said in phase.rounds.flat_map(round => round.acts) {
       expect_borne_out(said.words, story, run.votes.size)
       story.push(said)
-      if state_after(said.words) is some(state) {
-        expect states[said.site - 1] is not "committed" | "aborted"
-        states[said.site - 1] = state
-      }
+
+      // A site can't pass on the outcome until it has decided, and does nothing else afterward.
+      has_decided = states[said.site - 1] is "committed" | "aborted"
+      expect has_decided == (said.words == "answered with the outcome")
+      if state_after(said.words) is some(state) { states[said.site - 1] = state }
     }
 
     expect phase.sites.map(site => site.state) == states
