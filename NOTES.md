@@ -34,4 +34,5 @@
 - A candidate listens for reports until it times out, even if it already has a majority.
 - Following another site's attempt neither adds to a site's streak nor ends it.
 - A phase with `:N` ends sooner if every running site has decided or can't find a majority.
-- Sites that do the same thing in a round share a line, which names each of them once.
+- Sites that do the same thing in a round share a line, which names each of them once. Those that
+  answer with the outcome come last, after any decisions.

@@ -47,7 +47,7 @@ table Example  | arguments: Str                          | line: Str {
   voting       | "yes,yes"                               | "round 1  sites 1-2 voted yes"
   proposing    | "yes,yes"                               | "round 2  site 1 proposed commit in attempt 1: every site voted yes"
   no_attempt   | "yes,yes,yes all:2 2,3:8"               | "round 8  site 2 proposed abort in attempt 2: a majority elected it, and reported no attempt"
-  catching_up  | "yes,yes,yes all:3 1,2 2,3"             | "round 2  site 2 answered with the outcome"
+  catching_up  | "yes,yes,yes all:3 1,2 2,3"             | "site 2 answered with the outcome"
   elected      | "yes,yes,yes all:2 2,3:7"               | "site 2  voted yes  elected for attempt 2, and waiting for any more reports"
   late_backer  | "yes,yes,yes,yes,yes 1-4:1 2-4:5 2-5:1" | "site 5  not voted  waiting for site 2's proposal in attempt 2"
   backing      | "yes,yes,yes all:2 2,3:6"               | "site 3  voted yes  waiting for site 2's proposal in attempt 2"

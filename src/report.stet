@@ -26,7 +26,9 @@ pub fn heading(number: Int, phase: Phase) -> Text {
 pub fn history(rounds: [Round]) -> Text {
   var rows = List<List<Text>>()
   for index, round in rounds {
-    var lines = round.acts.map((act, ids) => "{named(ids.keys())} {describe_act(act)}")
+    // A site may learn the outcome and pass it on in one round, so those answers go last.
+    acts = round.acts.entry_list().sorted_by(entry => entry.key is :repeated_outcome)
+    var lines = acts.map(entry => "{named(entry.value.keys())} {describe_act(entry.key)}")
     if round.lost > 0 {
       lines.push("the network lost {round.lost.with_noun("message", "messages")}")
     }
