@@ -27,7 +27,7 @@ pub type Cluster {
   claim every method {
     @sites.size == (old @sites).size and every id, before in old @sites {
       @sites[id].vote == before.vote
-        and (before.decision() is none or @sites[id].decision() == before.decision())
+        and (before.state is not :decided(_, _) or @sites[id].state == before.state)
     }
   }
 

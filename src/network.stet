@@ -52,7 +52,7 @@ spec fn is_true_history(rounds: [Round], before: [Site], after: [Site]) -> Bool 
     if site.state == before[id].state {
       shows_no_decision_but(rounds, id, none)
     } else {
-      before[id].decision() is none
+      before[id].state is not :decided(_, _)
         and (any round in rounds { round.shows_entering(id, site.state) })
         and shows_no_decision_but(rounds, id, site.state)
     }
