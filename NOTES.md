@@ -5,11 +5,16 @@
   before deciding. Here a commit always needs a majority in tentative commit, and a stand-in's abort
   a majority in tentative abort. But as in ordinary three-phase commit, three kinds of site decide
   directly: one that hasn't voted yes aborts, a coordinator that times out waiting for votes aborts,
-  and a site that's told the outcome adopts it.
+  and a site that's told the outcome adopts it. In `yes,yes,yes all:2 1,2 all`, site 3 goes straight
+  from its vote to committed. A strict reading would have it show a tentative state first.
 - **Is the coordinator one of the sites?** Here it's site 1. It votes, and it counts toward a
   majority.
 - **What if nobody reports an attempt?** The stand-in proposes abort, even if every site that it
-  heard from voted yes, since a site that it can't reach may have voted no.
+  heard from voted yes, since a site that it can't reach may have voted no. It does so even when
+  it reaches them all, as in `yes,yes,yes all:2 none all`, since reports don't carry votes. If they
+  did, it could commit there.
+- **How many sites must it handle?** There's no limit, but every site calls the roll of every other,
+  so memory grows with the square of their number, to about 1 GB for 5,000.
 
 ## Rules that must always hold
 1. No two sites ever reach opposite final decisions.

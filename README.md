@@ -56,9 +56,9 @@ More to try:
     tmp/main yes,yes,yes,yes all:3 1,2/3,4 all  # two halves wait until they meet again
     tmp/main yes,no,yes 1,3/2 all               # a vote never arrives, so they abort
 
-It exits with 0 whatever the sites decide, and with 2 for a mistake in the arguments. Time and memory
-grow with the square of the number of sites: a recovery among 1,000 takes under a second and about
-50 MB, and among 5,000 about 1 GB.
+It exits with 0 whatever the sites decide, with 1 if its output can't be written, and with 2 for a
+mistake in the arguments. Time and memory grow with the square of the number of sites: a recovery
+among 1,000 takes under a second and about 50 MB, and among 5,000 about 1 GB.
 
 ## The protocol
 

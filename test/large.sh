@@ -22,3 +22,8 @@ code=0
 "$PROGRAM" yes,maybe > out 2>&1 || code=$?
 [ "$code" = 2 ]
 expect_line "finish: votes: a vote is yes or no, not 'maybe'"
+
+code=0
+"$PROGRAM" yes,yes 2> out > /dev/full || code=$?
+[ "$code" = 1 ]
+expect_line 'finish: output was lost: "standard output": the disk is full'
