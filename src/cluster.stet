@@ -7,35 +7,40 @@ import ./safety/history { commit_needs_every_vote, is_carried, only_one_outcome 
 import ./safety/steps
 import ./site { Proposal, Site, Vote, is_explained, is_open_change, vote_request }
 import ./tally { SiteId }
+import ./weights { Weights }
 
 pub type Cluster {
   pub readonly sites: List<Site>,
+  pub readonly weights: Weights,
   pub readonly in_flight: List<Message>,
   sent: ProofOnly<List<Message>>,  // Every message so far.
 }
-  claim is_consistent(@sites, @sent)
-  claim every id, site in @sites { site.id == id and site.site_count == @sites.size }
+  claim is_consistent(@sites, @weights, @sent)
+  claim @sites.size == @weights.site_count()
+  claim every id, site in @sites { site.id == id and site.weights == @weights }
   claim every message in @in_flight { @sent.has(message) }
   claim every message in @in_flight {
     if message.to is :only(id) { id < @sites.size }
   }
   claim every site in @sites {
-    if site.role is :calling_roll(roll) { roll.present.answered.size == @sites.size }
+    if site.role is :calling_roll(roll) { roll.present.weights == @weights }
   }
 
-  // No event changes a vote, or takes back a decision.
+  // No event changes a vote or a weight, or takes back a decision.
   claim every method {
-    @sites.size == (old @sites).size and every id, before in old @sites {
-      @sites[id].vote == before.vote
-        and (before.state is not :decided(_, _) or @sites[id].state == before.state)
-    }
+    @weights == old @weights
+      and @sites.size == (old @sites).size
+      and every id, before in old @sites {
+        @sites[id].vote == before.vote
+          and (before.state is not :decided(_, _) or @sites[id].state == before.state)
+      }
   }
 
 // No two sites ever reach opposite final decisions.
 pub proof fn sites_agree(cluster: Cluster) {
   claim not (cluster.has_decided(:commit) and cluster.has_decided(:abort))
 
-  only_one_outcome(cluster.sent, cluster.sites.size)
+  only_one_outcome(cluster.sent, cluster.weights)
 }
 
 // One no vote rules out a commit.
@@ -43,14 +48,14 @@ pub proof fn commit_is_unanimous(cluster: Cluster) {
   require cluster.has_decided(:commit)
   claim every site in cluster.sites { site.vote is :yes }
 
-  commit_needs_every_vote(cluster.sent, cluster.sites.size)
+  commit_needs_every_vote(cluster.sent, cluster.weights)
 }
 
 // Nothing commits until a majority has acknowledged a proposal of commit.
 pub proof fn commit_has_a_majority(cluster: Cluster) {
   require cluster.has_decided(:commit)
   claim any proposal: Proposal {
-    proposal.stamp.direction is :commit and is_carried(cluster.sent, cluster.sites.size, proposal)
+    proposal.stamp.direction is :commit and is_carried(cluster.sent, cluster.weights, proposal)
   }
 }
 
@@ -60,13 +65,14 @@ spec fn Cluster.has_decided(self, direction: Direction) -> Bool {
   }
 }
 
-pub fn Cluster.new(votes: [Vote]) -> Cluster {
-  require votes.size > 0
+pub fn Cluster.new(votes: [Vote], weights: Weights) -> Cluster {
+  require votes.size == weights.site_count()
+  claim result.weights == weights
   claim result.sites.size == votes.size
     and every id, vote in votes { result.sites[id].vote == vote }
 
-  sites = List.filled_by(votes.size, id => Site(id, votes.size, votes[id]))
-  Cluster { sites, in_flight: [vote_request()], sent: proof_only([vote_request()]) }
+  sites = List.filled_by(votes.size, id => Site(id, weights, votes[id]))
+  Cluster { sites, weights, in_flight: [vote_request()], sent: proof_only([vote_request()]) }
 }
 
 // Hands a message to one of its recipients, and returns what that site sent in response. The
@@ -81,7 +87,7 @@ pub fn Cluster.deliver(edit self, position: Size, to: SiteId) -> Message? {
   claim is_responsive((old @sites)[to], (old @in_flight)[position], @sites[to], result)
 
   response = steps.receive(edit @sites[to], @in_flight[position], @sent)
-  proof good_conduct_keeps_consistency(old @sites, @sent, @sites[to], response)
+  proof good_conduct_keeps_consistency(old @sites, @weights, @sent, @sites[to], response)
   @sent = proof_only(with_response(@sent, response))
   if response is some(message) { @in_flight.push(message) }
   response
@@ -98,7 +104,7 @@ pub fn Cluster.time_out(edit self, id: SiteId) -> Message? {
   claim takes_initiative((old @sites)[id], @sites[id]), announces(@sites[id], result)
 
   response = steps.time_out(edit @sites[id], @sent)
-  proof good_conduct_keeps_consistency(old @sites, @sent, @sites[id], response)
+  proof good_conduct_keeps_consistency(old @sites, @weights, @sent, @sites[id], response)
   @sent = proof_only(with_response(@sent, response))
   if response is some(message) { @in_flight.push(message) }
   response

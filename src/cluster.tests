@@ -19,7 +19,7 @@ test "with no failures, the transaction commits exactly when every vote is yes" 
   others: List<Vote>,
 ) {
   votes = [first] + others
-  var cluster = Cluster(votes)
+  var cluster = Cluster(votes, Weights.equal(votes.size))
   cluster.drain(cluster.ids())
   for site in cluster.sites {
     expect site.decision() == if votes.has(:no) { :abort } else { :commit }
@@ -27,7 +27,7 @@ test "with no failures, the transaction commits exactly when every vote is yes" 
 }
 
 test "the coordinator commits only once a majority is in tentative commit" {
-  var cluster = Cluster([:yes, :yes, :yes])
+  var cluster = Cluster([:yes, :yes, :yes], Weights.equal(3))
   for _ in 0..4 { cluster.pass_on([0, 1, 2]) }  // The request, and three votes.
 
   var alone = copy cluster
@@ -77,7 +77,7 @@ test "after any loss, delay, repeat or crash, sites agree and a connected majori
   var rng = random.new(seed)
   for _ in 0..20 {
     votes = List.filled_by(1 + rng.below(6), _ => if rng.below(30) == 0 { Vote.no } else { :yes })
-    var cluster = Cluster(votes)
+    var cluster = Cluster(votes, Weights.equal(votes.size))
 
     // Most runs get past the voting, since otherwise nearly all would abort at once.
     if rng.below(4) > 0 {

@@ -9,6 +9,7 @@ import ./network { Phase, run_phase }
 import ./report
 import ./scenario
 import ./site { Vote }
+import ./weights { Weights }
 
 // Simulates a quorum-based three-phase commit through a sequence of network partitions.
 // For example: finish yes,yes,yes all:2 1,3/2:1 2,3
@@ -25,8 +26,8 @@ data Options {
 Options is cli.Cli { votes as "VOTES", phases as "PHASE", quiet as "-q --quiet" }
 
 fn simulate_transaction(votes: [Vote], phases: [Phase], is_quiet: Bool) {
-  var cluster = Cluster(votes)
-  io.write_stdout(report.introduction(cluster.sites))
+  var cluster = Cluster(votes, Weights.equal(votes.size))
+  io.write_stdout(report.introduction(cluster.sites, cluster.weights))
   for index, phase in phases {
     io.write_stdout(report.heading(index + 1, phase))
     rounds = run_phase(edit cluster, phase)

@@ -6,6 +6,7 @@ import ./progress/course { Stage, between_rounds, have_timed_out, most_timeouts 
 import ./progress/polls { lifetime }
 import ./site { Grounds, Site, State, attempt_after, streak_after }
 import ./tally { SiteId }
+import ./weights { Weights }
 
 // One partition of the sites, and how long it lasts.
 pub data Phase {
@@ -82,7 +83,7 @@ pub fn run_phase(edit cluster: Cluster, phase: Phase) -> List<Round> {
 
   // Unless the phase is cut short, every site in a connected majority decides.
   claim result.size == phase.max_rounds or every id, site in cluster.sites {
-    if phase.is_in_majority(id) { site.state is :decided(_, _) }
+    if phase.is_in_majority(cluster.weights, id) { site.state is :decided(_, _) }
   }
 
   // A message never crosses a partition.
@@ -134,7 +135,7 @@ pub fn run_phase(edit cluster: Cluster, phase: Phase) -> List<Round> {
       rounds.push(deliver_all(edit cluster, phase, proof_only(stage)))
     } else if is_settled(cluster, phase, has_timed_out) {
       prove every id, site in cluster.sites {
-        if phase.is_in_majority(id) { site.state is :decided(_, _) }
+        if phase.is_in_majority(cluster.weights, id) { site.state is :decided(_, _) }
       } by {
         if has_timed_out { course.polls_are_complete(scene, id) }
       }
@@ -180,8 +181,10 @@ pub spec fn Phase.are_together(self, a: Int, b: Int) -> Bool {
   @is_running(a) and @is_running(b) and @group_of[a] == @group_of[b]
 }
 
-pub spec fn Phase.is_in_majority(self, id: Int) -> Bool {
-  @is_running(id) and 2 * @group_of.count(group => group == @group_of[id]) > @group_of.size
+// Whether a site's group holds more than half of the weight of all the sites, up or down.
+pub spec fn Phase.is_in_majority(self, weights: Weights, id: Int) -> Bool {
+  @is_running(id)
+    and 2 * weights.held_by(@group_of.map(group => group == @group_of[id])) > weights.total
 }
 
 spec fn Phase.spares_down_sites(self, before: [Site], after: [Site]) -> Bool {

@@ -2,6 +2,7 @@ import random
 import ./drawn { draw_run }
 import ./plain { PlainNetwork }
 import ./site { State, Vote }
+import ./weights { Weight }
 
 // Each character is a site's group, or a dot if the site is down.
 fn phase(groups: Str, max_rounds: Size? = none) -> Phase {
@@ -12,7 +13,12 @@ fn phase(groups: Str, max_rounds: Size? = none) -> Phase {
 }
 
 fn all_yes(site_count: Size, phases: [Phase]) -> Cluster {
-  var cluster = Cluster(List.filled(site_count, Vote.yes))
+  weighted(List.filled(site_count, 1), phases)
+}
+
+// Every site votes yes here too.
+fn weighted(weights: [Weight], phases: [Phase]) -> Cluster {
+  var cluster = Cluster(List.filled(weights.size, Vote.yes), Weights(weights))
   for each_phase in phases { _ = run_phase(edit cluster, each_phase) }
   cluster
 }
@@ -44,6 +50,22 @@ test "two halves both wait, and finish when they meet again" {
   split = [phase("aaaa", 3), phase("aabb")]
   expect decisions(all_yes(4, split)) == [none, none, none, none]
   expect decisions(all_yes(4, split + [phase("aaaa")])) == [:commit, :commit, :commit, :commit]
+}
+
+test "the heavier of two halves carries on, and exactly half of the weight doesn't" {
+  split = [phase("aaaa", 3), phase("aabb")]
+  expect decisions(weighted([2, 1, 1, 1], split)) == [:commit, :commit, none, none]
+  expect decisions(weighted([3, 1, 2, 2], split)) == [none, none, none, none]
+}
+
+test "one site can be a majority alone, and the others wait even while it's down" {
+  voted = phase("aaaa", 2)
+  expect decisions(weighted([1, 1, 1, 4], [voted, phase("...a")])) == [none, none, none, :abort]
+  expect decisions(weighted([1, 1, 1, 4], [voted, phase("aaa.")])) == [none, none, none, none]
+}
+
+test "a coordinator that's a majority alone still needs every vote" {
+  expect decisions(weighted([5, 1, 0], [phase("aa.")])) == [:abort, :abort, none]
 }
 
 test "a minority learns the outcome from any site that knows it" {
@@ -129,7 +151,7 @@ fn expect_settles(start: Cluster, groups: Str) {
 test "from the states that three sites reach in three attempts, they agree and a majority decides" {
   set_time_limit(120s)
   votes = [each(Vote.all), each(Vote.all), each(Vote.all)]
-  var pending: List<Cluster> = [Cluster(votes)]
+  var pending: List<Cluster> = [Cluster(votes, Weights.equal(votes.size))]
   var seen = Set<(List<Site>, List<Message>)>()
   while pending.pop() is some(before) {
     for groups in splits_of_three { expect_settles(before, groups) }
@@ -151,7 +173,7 @@ test "after random partitions of up to seven sites, they agree and a majority de
   for _ in 0..10 {
     site_count = 1 + rng.below(7)
     votes = List.filled_by(site_count, _ => if rng.below(30) == 0 { Vote.no } else { :yes })
-    var cluster = Cluster(votes)
+    var cluster = Cluster(votes, Weights.equal(votes.size))
     _ = run_phase(edit cluster, phase("a".repeat(site_count), rng.below(4)))
     for _ in 0..12 {
       groups =
@@ -167,7 +189,8 @@ test "after random partitions of up to seven sites, they agree and a majority de
 test "the network agrees with a plain version" (seed: u32) {
   var rng = random.new(seed)
   run = draw_run(edit rng)
-  var cluster = Cluster(run.votes), plain = PlainNetwork(run.votes)
+  var cluster = Cluster(run.votes, Weights.equal(run.votes.size))
+  var plain = PlainNetwork(run.votes, Weights.equal(run.votes.size))
   for each_phase in run.phases {
     losses = run_phase(edit cluster, each_phase).map(round => Int(round.lost))
     expect losses == plain.run(each_phase).map(round => round.lost)
@@ -181,7 +204,7 @@ data WatchedRound { before: Cluster, group_of: List<Size?>, round: Round, after:
 fn watch_rounds(seed: u32) -> List<WatchedRound> {
   var rng = random.new(seed), watched = List<WatchedRound>()
   run = draw_run(edit rng)
-  var cluster = Cluster(run.votes)
+  var cluster = Cluster(run.votes, Weights.equal(run.votes.size))
   for each_phase in run.phases {
     group_of = each_phase.group_of
     for _ in 0..(each_phase.max_rounds else 12) {
@@ -273,7 +296,7 @@ test "a majority that stays the same decides, while the other sites split, crash
 ) {
   var rng = random.new(seed)
   run = draw_run(edit rng)
-  var cluster = Cluster(run.votes)
+  var cluster = Cluster(run.votes, Weights.equal(run.votes.size))
   for each_phase in run.phases { _ = run_phase(edit cluster, each_phase) }
 
   site_count = run.votes.size
@@ -342,7 +365,7 @@ test "whatever came before, and whatever one other site does, a connected majori
   run = draw_run(edit rng)
   site_count = run.votes.size
   if site_count < 3 { return }
-  var cluster = Cluster(run.votes)
+  var cluster = Cluster(run.votes, Weights.equal(run.votes.size))
   for each_phase in run.phases {
     _ = run_phase(edit cluster, each_phase)
     members = rng.sample(cluster.sites.map(site => site.id), site_count - 1)
@@ -361,7 +384,7 @@ test "two sites can't hold up the other three by taking turns" {
 test "a bare majority of up to seven sites decides, while the others repeat any moves" (seed: u32) {
   var rng = random.new(seed)
   run = draw_run(edit rng)
-  var start = Cluster(run.votes)
+  var start = Cluster(run.votes, Weights.equal(run.votes.size))
   for each_phase in run.phases.first_items(1 + rng.below(4)) {
     _ = run_phase(edit start, each_phase)
   }

@@ -3,6 +3,7 @@
 import ./messages { Message }
 import ./network { Phase }
 import ./site { Site, Vote, vote_request }
+import ./weights { Weights }
 
 // A site heard a message or timed out.
 pub data Event { before: Site, after: Site, sent: Message? }
@@ -11,8 +12,8 @@ pub data PlainRound { events: List<Event> = [], lost: Int = 0 }
 
 pub data PlainNetwork { sites: List<Site>, in_flight: List<Message> }
 
-pub fn PlainNetwork.new(votes: [Vote]) -> PlainNetwork {
-  sites = List.filled_by(votes.size, id => Site(id, votes.size, votes[id]))
+pub fn PlainNetwork.new(votes: [Vote], weights: Weights) -> PlainNetwork {
+  sites = List.filled_by(votes.size, id => Site(id, weights, votes[id]))
   PlainNetwork { sites, in_flight: [vote_request()] }
 }
 
@@ -38,8 +39,13 @@ pub fn PlainNetwork.run(edit self, phase: Phase) -> List<PlainRound> {
 }
 
 fn cannot_find_majority(site: Site) -> Bool {
-  site.role is :calling_roll(roll)
-    and 2 * roll.present.answered.count(is_present => is_present) <= site.site_count
+  :calling_roll(roll) = site.role else return false
+  var present = 0, absent = 0
+  for id, weight in site.weights.by_site.value {
+    if roll.present.answered[id] { present += weight } else { absent += weight }
+  }
+
+  present <= absent
 }
 
 fn PlainNetwork.time_out(edit self, running: [Site]) -> PlainRound {

@@ -12,6 +12,7 @@ import ./tally { Tally }
 import ./transcript {
   PrintedRound, PrintedSite, Said, Transcript, number, read_sentence, read_transcript,
 }
+import ./weights { Weights }
 
 fn print(arguments: Str) -> Transcript {
   outcome = run_command(arguments)
@@ -33,7 +34,7 @@ fn expect_faithful(run: Run) {
     == "Votes: {votes}. Site 1 coordinates, and a majority is {majority}."
   expect transcript.phases.size == run.phases.size
 
-  var plain = PlainNetwork(run.votes)
+  var plain = PlainNetwork(run.votes, Weights.equal(run.votes.size))
   for index, phase in run.phases {
     printed = transcript.phases[index]
     expect printed.groups.map(group => read_sentence(group)) == heading_for(phase)
@@ -142,7 +143,7 @@ fn stamp_words(stamp: Stamp) -> Text {
 }
 
 fn reason_words(site: Site) -> Text {
-  needed = site.site_count / 2 + 1
+  needed = site.weights.site_count() / 2 + 1
   match (site.state, site.role) {
     (:decided(_, :voted_no), _) => "voted no"
     (:decided(_, :timed_out), _) => "timed out before the voting finished"

@@ -3,11 +3,12 @@ import unicode
 import ./messages { Direction, Stamp }
 import ./network { Act, Phase, Round }
 import ./site { Grounds, Site, State, first_attempt }
-import ./tally { SiteId, Tally, majority_of }
+import ./tally { SiteId, Tally }
+import ./weights { Weights }
 
-pub fn introduction(sites: [Site]) -> Text {
+pub fn introduction(sites: [Site], weights: Weights) -> Text {
   votes = sites.map(site => site.vote.name).join(", ")
-  "Votes: {votes}. Site 1 coordinates, and a majority is {majority_of(sites.size)} of {sites.size}.\n"
+  "Votes: {votes}. Site 1 coordinates, and a majority is {weights.majority()} of {weights.total}.\n"
 }
 
 pub fn heading(number: Int, phase: Phase) -> Text {
@@ -147,9 +148,7 @@ fn explain(site: Site) -> Text {
   }
 }
 
-fn progress(tally: Tally) -> Text {
-  "(has {tally.count}, needs {majority_of(tally.answered.size)})"
-}
+fn progress(tally: Tally) -> Text { "(has {tally.weight}, needs {tally.weights.majority()})" }
 
 fn members(tally: Tally, have_answered: Bool) -> List<SiteId> {
   var ids = List<SiteId>()

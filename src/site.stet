@@ -8,6 +8,7 @@
 import ./messages { Attempt, Body, Direction, Message, Rank, Stamp, Streak, is_as_late }
 import ./progress/polls { announces, is_responsive, takes_initiative }
 import ./tally { SiteId, Tally }
+import ./weights { Weights }
 
 pub const coordinator: SiteId = 0
 pub const first_attempt: Attempt = 1
@@ -42,7 +43,7 @@ pub data Proposal { stamp: Stamp, basis: Stamp?, acknowledged: Tally }
 // Everything but the role and the streak survives a crash.
 pub data Site {
   id: SiteId,
-  site_count: Size,
+  weights: Weights,
   vote: Vote,
   state: State,
   joined: Attempt = first_attempt,      // The site takes no part in attempts before this one.
@@ -51,14 +52,14 @@ pub data Site {
   streak: Streak = 0,
 }
 
-pub fn Site.new(id: SiteId, site_count: Size, vote: Vote) -> Site {
+pub fn Site.new(id: SiteId, weights: Weights, vote: Vote) -> Site {
   role: Role = if id == coordinator {
-    :collecting_votes(Tally(site_count))
+    :collecting_votes(Tally(weights))
   } else {
     :following(coordinator)
   }
 
-  Site { id, site_count, vote, state: :not_voted, role }
+  Site { id, weights, vote, state: :not_voted, role }
 }
 
 // The message that starts the transaction.
@@ -197,8 +198,7 @@ pub fn Site.time_out(edit self) -> Message? {
   }
 
   favorite = Contender { id: @id, rank: Rank { is_leading: false, streak: @streak } }
-  @role =
-    :calling_roll(RollCall { present: Tally(@site_count), highest_attempt: @joined, favorite })
+  @role = :calling_roll(RollCall { present: Tally(@weights), highest_attempt: @joined, favorite })
   @broadcast(:roll_call)
 }
 
@@ -262,7 +262,7 @@ pub fn attempt_after(attempt: Attempt) -> Attempt { attempt + 1 }
 
 fn Site.stand(edit self, attempt: Attempt) -> Message {
   @last_stood = attempt
-  @role = :standing(Election { attempt, backers: Tally(@site_count), latest: none })
+  @role = :standing(Election { attempt, backers: Tally(@weights), latest: none })
   @broadcast(:candidacy(attempt))
 }
 
@@ -291,7 +291,7 @@ fn later_of(known: Stamp?, reported: Stamp?) -> Stamp? {
 }
 
 fn Site.propose(edit self, stamp: Stamp, basis: Stamp?) -> Message {
-  @role = :proposing(Proposal { stamp, basis, acknowledged: Tally(@site_count) })
+  @role = :proposing(Proposal { stamp, basis, acknowledged: Tally(@weights) })
   @broadcast(:proposal(stamp))
 }
 

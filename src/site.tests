@@ -8,7 +8,7 @@ fn present(joined: Attempt, streak: Streak = 0, is_leading: Bool = false) -> Bod
 
 // Site 1 of five, which has voted yes and then timed out.
 fn calling_site() -> Site {
-  var site = Site(1, 5, :yes)
+  var site = Site(1, Weights.equal(5), :yes)
   _ = site.hear(coordinator, :vote_request)
   _ = site.time_out()
   site
@@ -93,7 +93,7 @@ test "a site that has backed a candidate ignores rivals and earlier attempts, ev
 }
 
 test "a site that times out before voting aborts, and never votes yes afterward" {
-  var site = Site(1, 3, :yes)
+  var site = Site(1, Weights.equal(3), :yes)
   expect site.time_out()?.body == :veto
   expect site.hear(coordinator, :vote_request) == :outcome(:abort)
 }

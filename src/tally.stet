@@ -1,31 +1,37 @@
-// Counts the sites that have answered a question, each of them once.
+// Counts and weighs the sites that have answered a question, each of them once.
+import ./weights { Weights }
 
 // A site's position among the sites, from 0. People see it numbered from 1.
 pub type SiteId = Size
 
-pub type Tally { pub readonly answered: List<Bool>, pub readonly count: Size }
+pub type Tally {
+  pub readonly weights: Weights,
+  pub readonly answered: List<Bool>,
+  pub readonly count: Size,
+  pub readonly weight: Int,
+}
+  claim @answered.size == @weights.by_site.size
   claim @count == @answered.count(has_answered => has_answered)
+  claim @weight == @weights.held_by(@answered)
 
-// The smallest number of sites that's more than half of them.
-pub fn majority_of(site_count: Size) -> Size { site_count / 2 + 1 }
-
-pub fn Tally.new(site_count: Size) -> Tally {
-  Tally { answered: List.filled(site_count, false), count: 0 }
+pub fn Tally.new(weights: Weights) -> Tally {
+  Tally { weights, answered: List.filled(weights.site_count(), false), count: 0, weight: 0 }
 }
 
 pub fn Tally.add(edit self, site: SiteId) {
   require site < @answered.size
-  claim @answered == (old @answered).with_item_at(site, true)
+  claim @answered == (old @answered).with_item_at(site, true), @weights == old @weights
 
   if @answered[site] { return }
   @answered[site] = true
   @count += 1
+  @weight += @weights.by_site[site]
 }
 
 pub fn Tally.is_majority(self) -> Bool {
-  claim result == (2 * @count > @answered.size)
+  claim result == (2 * @weight > @weights.total)
 
-  @count >= majority_of(@answered.size)
+  @weight >= @weights.majority()
 }
 
 pub fn Tally.is_everyone(self) -> Bool {
@@ -36,18 +42,26 @@ pub fn Tally.is_everyone(self) -> Bool {
 
 // Any two majorities have a site in common.
 pub proof fn majorities_overlap(a: Tally, b: Tally) {
-  require a.answered.size == b.answered.size, a.is_majority(), b.is_majority()
+  require a.weights == b.weights, a.is_majority(), b.is_majority()
   claim any site in 0..a.answered.size { a.answered[site] and b.answered[site] }
 }
 
-expect [1, 2, 3, 4, 5].map(size => majority_of(size)) == [1, 2, 2, 3, 3]
-
 test "a repeated answer counts once, and half isn't a majority" {
-  var tally = Tally(4)
+  var tally = Tally(Weights.equal(4))
   for site in [0, 3, 3] { tally.add(site) }
   expect not tally.is_majority()
   tally.add(1)
   expect tally.is_majority() and not tally.is_everyone()
   tally.add(2)
   expect tally.is_everyone()
+}
+
+test "a majority goes by weight, but everyone means every site" {
+  var tally = Tally(Weights([3, 2, 1, 0]))
+  for site in [0, 0] { tally.add(site) }
+  expect tally.weight == 3 and not tally.is_majority()
+  for site in [1, 2] { tally.add(site) }
+  expect tally.is_majority() and not tally.is_everyone()
+  tally.add(3)
+  expect tally.weight == 6 and tally.is_everyone()
 }

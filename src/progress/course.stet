@@ -20,6 +20,7 @@ import ../network { Phase }
 import ../safety/conduct { with_response }
 import ../site { Site }
 import ../tally { Tally }
+import ../weights { Weights }
 import ./groups { is_as_steady, nobody, only_one_majority, steadiest, tally_of_group }
 import ./mail { Mail }
 import ./polls {
@@ -33,17 +34,31 @@ pub const most_timeouts = 8
 pub spec data Stage { timeouts: Int = 0, leader: Int = nobody }
 
 // A phase, between two of its events.
-pub spec data Scene { phase: Phase, timeouts: Int, leader: Int, sites: [Site], mail: Mail }
+pub spec data Scene {
+  phase: Phase,
+  weights: Weights,
+  timeouts: Int,
+  leader: Int,
+  sites: [Site],
+  mail: Mail,
+}
 
 pub spec fn between_rounds(cluster: Cluster, phase: Phase, stage: Stage) -> Scene {
   mail = Mail { messages: cluster.in_flight, position: 0, next_site: 0 }
-  Scene { phase, timeouts: stage.timeouts, leader: stage.leader, sites: cluster.sites, mail }
+  Scene {
+    phase,
+    weights: cluster.weights,
+    timeouts: stage.timeouts,
+    leader: stage.leader,
+    sites: cluster.sites,
+    mail,
+  }
 }
 
 // The stage that begins once the sites have timed out, and have become `after`.
 pub spec fn Scene.next_stage(self, after: [Site]) -> Stage {
   has_decided = @timeouts > 0 and 0 <= @leader < after.size and is_decided(after[@leader])
-  leader = if has_decided { @leader } else { steadiest(@phase, after, after.size) }
+  leader = if has_decided { @leader } else { steadiest(@phase, @weights, after, after.size) }
   Stage { timeouts: @timeouts + 1, leader }
 }
 
@@ -55,7 +70,7 @@ pub spec fn Scene.at(self, position: Int, next_site: Int) -> Scene {
 // What holds between any two events. The numbers of timeouts below are those in the list above.
 pub spec fn Scene.is_on_course(self) -> Bool {
   opaque
-  @sites.size == @phase.group_of.size
+  @sites.size == @phase.group_of.size == @weights.site_count()
     and (every id, site in @sites { site.id == id })
     and if @timeouts > 0 {
       (@leader == nobody or @phase.is_running(@leader))
@@ -95,9 +110,9 @@ pub spec fn Scene.is_message_on_course(self, message: Message) -> Bool {
 pub spec fn Scene.is_site_on_course(self, id: Int) -> Bool {
   0 <= id < @sites.size
     and not is_collecting_votes(@sites[id])
-    and @phase.is_in_majority(id) == @phase.are_together(id, @leader)
+    and @phase.is_in_majority(@weights, id) == @phase.are_together(id, @leader)
     and if poll_of(@sites[id]) is some(poll) {
-      poll.answers.answered.size == @sites.size
+      poll.answers.weights == @weights
         and not (poll.question is :proposal(_) and poll.answers.is_majority())
         and is_timely(poll.question, id == @leader, @timeouts)
         and (if poll.favorite is some(favorite) and favorite != as_contender(@sites[id]) {
@@ -116,7 +131,7 @@ pub spec fn Scene.is_site_on_course(self, id: Int) -> Bool {
           }
         }
     } else {
-      is_follower = @phase.is_in_majority(id) and id != @leader
+      is_follower = @phase.is_in_majority(@weights, id) and id != @leader
       is_decided(@sites[id]) or @timeouts < 3 or (is_follower and @timeouts < 8)
     }
 }
@@ -246,11 +261,12 @@ pub spec fn have_timed_out(before: [Site], cluster: Cluster, phase: Phase, end: 
 pub proof fn after_timeouts(scene: Scene, after: Cluster) {
   require scene.is_on_course(), scene.mail.messages.size == 0, scene.timeouts >= 0
   require have_timed_out(scene.sites, after, scene.phase, scene.sites.size)
+  require after.weights == scene.weights
 
   spec later = between_rounds(after, scene.phase, scene.next_stage(after.sites))
   claim later.is_on_course()
 
-  if later.leader != nobody { only_one_majority(scene.phase, later.leader) }
+  if later.leader != nobody { only_one_majority(scene.phase, scene.weights, later.leader) }
   if scene.timeouts > 0 and scene.leader != nobody {
     polls_are_complete(scene, scene.leader)
 
@@ -279,7 +295,7 @@ pub proof fn polls_are_complete(scene: Scene, id: Int) {
       and (every peer, has_answered in poll.answers.answered {
         has_answered == scene.phase.are_together(id, peer)
       })
-      and poll.answers.is_majority() == scene.phase.is_in_majority(id)
+      and poll.answers.is_majority() == scene.phase.is_in_majority(scene.weights, id)
   }
 
   if poll_of(scene.sites[id]) is some(poll) and is_fresh(poll.question, scene.timeouts) {

@@ -2,6 +2,7 @@
 import ../network { Phase }
 import ../site { Site }
 import ../tally { Tally }
+import ../weights { Weights }
 
 // The leader of a partition that has no majority.
 pub const nobody = -1
@@ -14,26 +15,26 @@ pub spec fn is_as_steady(sites: [Site], a: Int, b: Int) -> Bool {
 }
 
 // The steadiest of the sites before `end` that are in a connected majority.
-pub spec fn steadiest(phase: Phase, sites: [Site], end: Int) -> Int {
+pub spec fn steadiest(phase: Phase, weights: Weights, sites: [Site], end: Int) -> Int {
   require end <= sites.size
-  claim result == nobody or (result < end and phase.is_in_majority(result))
+  claim result == nobody or (result < end and phase.is_in_majority(weights, result))
   claim every id in 0..end {
-    if phase.is_in_majority(id) { is_as_steady(sites, result, id) }
+    if phase.is_in_majority(weights, id) { is_as_steady(sites, result, id) }
   }
 
   if end <= 0 { return nobody }
-  best = steadiest(phase, sites, end - 1)
-  if phase.is_in_majority(end - 1) and not is_as_steady(sites, best, end - 1) {
+  best = steadiest(phase, weights, sites, end - 1)
+  if phase.is_in_majority(weights, end - 1) and not is_as_steady(sites, best, end - 1) {
     end - 1
   } else {
     best
   }
 }
 
-pub proof fn only_one_majority(phase: Phase, leader: Int) {
-  require phase.is_in_majority(leader)
+pub proof fn only_one_majority(phase: Phase, weights: Weights, leader: Int) {
+  require phase.is_in_majority(weights, leader)
   claim every id in 0..phase.group_of.size {
-    phase.is_in_majority(id) == phase.are_together(id, leader)
+    phase.is_in_majority(weights, id) == phase.are_together(id, leader)
   }
 }
 
@@ -44,5 +45,5 @@ pub proof fn tally_of_group(phase: Phase, tally: Tally, id: Int) {
     has_answered == phase.are_together(id, peer)
   }
 
-  claim tally.is_majority() == phase.is_in_majority(id)
+  claim tally.is_majority() == phase.is_in_majority(tally.weights, id)
 }

@@ -135,6 +135,7 @@ pub spec fn keeps_polling(before: Site, message: Message, after: Site) -> Bool {
 pub spec fn counts(before: Poll, message: Message, after: Poll) -> Bool {
   if not is_answer(before.question, message.body) { return after == before }
   after.question == before.question
+    and after.answers.weights == before.answers.weights
     and message.body is not :outcome(_)
     and message.from < before.answers.answered.size
     and after.answers.answered == before.answers.answered.with_item_at(message.from, true)
@@ -153,7 +154,7 @@ pub spec fn takes_initiative(before: Site, after: Site) -> Bool {
   poll = poll_of(after) else return is_decided(after) and after.streak == before.streak
   after.streak == next_streak(before)
     and (if poll.question is :roll_call { poll.favorite == as_contender(after) })
-    and poll.answers.answered.size == after.site_count
+    and poll.answers.weights == after.weights
     and (every has_answered in poll.answers.answered { not has_answered })
     and is_next_question(before.id, poll_of(before), poll.question)
 }

@@ -2,6 +2,7 @@
 // history lawful. Nothing here is compiled.
 import ../messages { Message }
 import ../site { Site, coordinator, first_attempt }
+import ../weights { Weights }
 import ./history {
   contradicts, has_said, is_justified, is_lawful, is_true_election, is_true_proposal, may_decide,
   was_proposed,
@@ -9,7 +10,7 @@ import ./history {
 
 // Whether all that a site believes is borne out by messages.
 pub spec fn is_grounded(site: Site, sent: [Message]) -> Bool {
-  site.id < site.site_count
+  site.id < site.weights.site_count()
     and site.joined >= first_attempt
     and site.last_stood >= first_attempt
     and is_state_grounded(site, sent)
@@ -20,21 +21,22 @@ pub spec fn is_state_grounded(site: Site, sent: [Message]) -> Bool {
   match site.state {
     :not_voted | :voted_yes => true
     :tentative(stamp) => was_proposed(sent, stamp) and stamp.attempt <= site.joined
-    :decided(direction, _) => may_decide(sent, site.site_count, direction)
+    :decided(direction, _) => may_decide(sent, site.weights, direction)
   }
 }
 
 pub spec fn is_role_grounded(site: Site, sent: [Message]) -> Bool {
   match site.role {
-    :idle | :following(_) | :calling_roll(_) => true
+    :idle | :following(_) => true
+    :calling_roll(roll) => roll.present.weights == site.weights
     :collecting_votes(votes) => site.id == coordinator
-      and votes.answered.size == site.site_count
-      and every voter in 0..site.site_count {
+      and votes.weights == site.weights
+      and every voter in 0..site.weights.site_count() {
         if votes.answered[voter] { has_said(sent, voter, :yes_vote) }
       }
     :standing(election) => election.attempt == site.last_stood
-      and is_true_election(sent, site.site_count, site.id, election)
-    :proposing(proposal) => is_true_proposal(sent, site.site_count, proposal)
+      and is_true_election(sent, site.weights, site.id, election)
+    :proposing(proposal) => is_true_proposal(sent, site.weights, proposal)
   }
 }
 
@@ -63,9 +65,9 @@ pub spec fn is_in_step(site: Site, sent: [Message]) -> Bool {
 }
 
 // What holds between any two events.
-pub spec fn is_consistent(sites: [Site], sent: [Message]) -> Bool {
-  is_lawful(sent, sites.size) and every id, site in sites {
-    site.id == id and site.site_count == sites.size and is_in_step(site, sent)
+pub spec fn is_consistent(sites: [Site], weights: Weights, sent: [Message]) -> Bool {
+  sites.size == weights.site_count() and is_lawful(sent, weights) and every id, site in sites {
+    site.id == id and site.weights == weights and is_in_step(site, sent)
   }
 }
 
@@ -81,14 +83,14 @@ pub spec fn is_good_conduct(
   sent: [Message],
 ) -> Bool {
   after.id == before.id
-    and after.site_count == before.site_count
+    and after.weights == before.weights
     and after.vote == before.vote
     and is_grounded(after, with_response(sent, response))
     and (every earlier in sent { remembers(after, earlier) })
     and if response is some(message) {
       message.from == before.id
         and remembers(after, message)
-        and is_justified(sent, before.site_count, message)
+        and is_justified(sent, before.weights, message)
         and every earlier in sent {
           not contradicts(earlier, message) and not contradicts(message, earlier)
         }
@@ -99,14 +101,15 @@ pub spec fn is_good_conduct(
 
 pub proof fn good_conduct_keeps_consistency(
   sites: [Site],
+  weights: Weights,
   sent: [Message],
   after: Site,
   response: Message?,
 ) {
-  require is_consistent(sites, sent), after.id < sites.size
+  require is_consistent(sites, weights, sent), after.id < sites.size
   require is_good_conduct(sites[after.id], after, response, sent)
-  claim is_consistent(sites.with_item_at(after.id, after), with_response(sent, response))
+  claim is_consistent(sites.with_item_at(after.id, after), weights, with_response(sent, response))
 
   message = response else return
-  prove every earlier in sent + [message] { is_justified(sent + [message], sites.size, earlier) }
+  prove every earlier in sent + [message] { is_justified(sent + [message], weights, earlier) }
 }

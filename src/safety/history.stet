@@ -3,6 +3,7 @@
 import ../messages { Attempt, Body, Direction, Message, Stamp, is_as_late }
 import ../site { Election, Proposal, coordinator, first_attempt }
 import ../tally { SiteId, majorities_overlap }
+import ../weights { Weights }
 
 pub spec fn has_said(sent: [Message], site: Int, body: Body) -> Bool {
   any message in sent { message.from == site and message.body == body }
@@ -32,14 +33,14 @@ pub spec fn is_backing(message: Message, candidate: SiteId, election: Election) 
 // Whether a candidate's record of an election matches what was sent.
 pub spec fn is_true_election(
   sent: [Message],
-  site_count: Int,
+  weights: Weights,
   candidate: SiteId,
   election: Election,
 ) -> Bool {
   election.attempt > first_attempt
-    and election.backers.answered.size == site_count
+    and election.backers.weights == weights
     and is_from_before(sent, election.latest, election.attempt)
-    and every site in 0..site_count {
+    and every site in 0..weights.site_count() {
       if election.backers.answered[site] {
         any message in sent {
           message.from == site and is_backing(message, candidate, election)
@@ -49,10 +50,10 @@ pub spec fn is_true_election(
 }
 
 // Whether a leader's record of a proposal matches what was sent.
-pub spec fn is_true_proposal(sent: [Message], site_count: Int, proposal: Proposal) -> Bool {
+pub spec fn is_true_proposal(sent: [Message], weights: Weights, proposal: Proposal) -> Bool {
   was_proposed(sent, proposal.stamp)
-    and proposal.acknowledged.answered.size == site_count
-    and every site in 0..site_count {
+    and proposal.acknowledged.weights == weights
+    and every site in 0..weights.site_count() {
       if proposal.acknowledged.answered[site] {
         has_said(sent, site, :acknowledgment(proposal.stamp.attempt))
       }
@@ -62,44 +63,44 @@ pub spec fn is_true_proposal(sent: [Message], site_count: Int, proposal: Proposa
 // Whether a majority elected this leader, and the stamp follows the latest that they reported.
 pub spec fn gives_mandate(
   sent: [Message],
-  site_count: Int,
+  weights: Weights,
   leader: SiteId,
   election: Election,
   stamp: Stamp,
 ) -> Bool {
-  is_true_election(sent, site_count, leader, election)
+  is_true_election(sent, weights, leader, election)
     and election.backers.is_majority()
     and stamp.attempt == election.attempt
     and stamp.direction == if election.latest is some(latest) { latest.direction } else { :abort }
 }
 
-pub spec fn may_propose(sent: [Message], site_count: Int, leader: SiteId, stamp: Stamp) -> Bool {
+pub spec fn may_propose(sent: [Message], weights: Weights, leader: SiteId, stamp: Stamp) -> Bool {
   if stamp.attempt == first_attempt {
     leader == coordinator
       and stamp.direction is :commit
-      and every site in 0..site_count { has_said(sent, site, :yes_vote) }
+      and every site in 0..weights.site_count() { has_said(sent, site, :yes_vote) }
   } else {
-    any election: Election { gives_mandate(sent, site_count, leader, election, stamp) }
+    any election: Election { gives_mandate(sent, weights, leader, election, stamp) }
   }
 }
 
 // Whether a majority has entered the tentative state that this proposal asks for.
-pub spec fn is_carried(sent: [Message], site_count: Int, proposal: Proposal) -> Bool {
-  is_true_proposal(sent, site_count, proposal) and proposal.acknowledged.is_majority()
+pub spec fn is_carried(sent: [Message], weights: Weights, proposal: Proposal) -> Bool {
+  is_true_proposal(sent, weights, proposal) and proposal.acknowledged.is_majority()
 }
 
-pub spec fn may_decide(sent: [Message], site_count: Int, direction: Direction) -> Bool {
+pub spec fn may_decide(sent: [Message], weights: Weights, direction: Direction) -> Bool {
   (direction is :abort and was_vetoed(sent)) or any proposal: Proposal {
-    is_carried(sent, site_count, proposal) and proposal.stamp.direction == direction
+    is_carried(sent, weights, proposal) and proposal.stamp.direction == direction
   }
 }
 
 // Whether other messages gave the sender the right to send this one.
-pub spec fn is_justified(sent: [Message], site_count: Int, message: Message) -> Bool {
-  message.from < site_count and match message.body {
+pub spec fn is_justified(sent: [Message], weights: Weights, message: Message) -> Bool {
+  message.from < weights.site_count() and match message.body {
     :report(attempt, reported) => message.to is :only(_) and is_from_before(sent, reported, attempt)
-    :proposal(stamp) => may_propose(sent, site_count, message.from, stamp)
-    :outcome(direction) => may_decide(sent, site_count, direction)
+    :proposal(stamp) => may_propose(sent, weights, message.from, stamp)
+    :outcome(direction) => may_decide(sent, weights, direction)
     else => true
   }
 }
@@ -117,63 +118,63 @@ pub spec fn contradicts(a: Message, b: Message) -> Bool {
   }
 }
 
-pub spec fn is_lawful(sent: [Message], site_count: Int) -> Bool {
-  (every message in sent { is_justified(sent, site_count, message) }) and every a in sent {
+pub spec fn is_lawful(sent: [Message], weights: Weights) -> Bool {
+  (every message in sent { is_justified(sent, weights, message) }) and every a in sent {
     every b in sent { not contradicts(a, b) }
   }
 }
 
 // Commit and abort are never both allowed.
-pub proof fn only_one_outcome(sent: [Message], site_count: Int) {
-  require is_lawful(sent, site_count)
-  claim not (may_decide(sent, site_count, :commit) and may_decide(sent, site_count, :abort))
+pub proof fn only_one_outcome(sent: [Message], weights: Weights) {
+  require is_lawful(sent, weights)
+  claim not (may_decide(sent, weights, :commit) and may_decide(sent, weights, :abort))
 
-  if may_decide(sent, site_count, :commit) { commit_needs_every_vote(sent, site_count) }
+  if may_decide(sent, weights, :commit) { commit_needs_every_vote(sent, weights) }
   prove every a: Proposal {
     every b: Proposal {
-      if is_carried(sent, site_count, a)
-          and is_carried(sent, site_count, b)
+      if is_carried(sent, weights, a)
+          and is_carried(sent, weights, b)
           and a.stamp.attempt <= b.stamp.attempt {
         a.stamp.direction == b.stamp.direction
       }
     }
   } by {
-    later_attempts_follow(sent, site_count, a, b.stamp)
+    later_attempts_follow(sent, weights, a, b.stamp)
   }
 }
 
-pub proof fn commit_needs_every_vote(sent: [Message], site_count: Int) {
-  require is_lawful(sent, site_count), may_decide(sent, site_count, :commit)
-  claim every site in 0..site_count { has_said(sent, site, :yes_vote) }
+pub proof fn commit_needs_every_vote(sent: [Message], weights: Weights) {
+  require is_lawful(sent, weights), may_decide(sent, weights, :commit)
+  claim every site in 0..weights.site_count() { has_said(sent, site, :yes_vote) }
   claim not was_vetoed(sent)
 
   spec first = Stamp { direction: :commit, attempt: first_attempt }
   prove every proposal: Proposal {
-    if is_carried(sent, site_count, proposal) and proposal.stamp.direction is :commit {
+    if is_carried(sent, weights, proposal) and proposal.stamp.direction is :commit {
       was_proposed(sent, first)
     }
   } by {
-    commit_goes_back_to_coordinator(sent, site_count, proposal.stamp)
+    commit_goes_back_to_coordinator(sent, weights, proposal.stamp)
   }
 
   prove every message in sent { message.body is not :veto } by {
-    prove is_justified(sent, site_count, message)
+    prove is_justified(sent, weights, message)
   }
 }
 
-proof fn commit_goes_back_to_coordinator(sent: [Message], site_count: Int, stamp: Stamp) {
-  require is_lawful(sent, site_count), was_proposed(sent, stamp), stamp.direction is :commit
+proof fn commit_goes_back_to_coordinator(sent: [Message], weights: Weights, stamp: Stamp) {
+  require is_lawful(sent, weights), was_proposed(sent, stamp), stamp.direction is :commit
   claim was_proposed(sent, Stamp { direction: :commit, attempt: first_attempt })
   decreases max(stamp.attempt, 0)
 
   if stamp.attempt == first_attempt { return }
   spec leader = leader_of(sent, stamp)
   prove every election: Election {
-    if gives_mandate(sent, site_count, leader, election, stamp) {
+    if gives_mandate(sent, weights, leader, election, stamp) {
       was_proposed(sent, Stamp { direction: :commit, attempt: first_attempt })
     }
   } by {
-    if election.latest is some(latest) { commit_goes_back_to_coordinator(sent, site_count, latest) }
+    if election.latest is some(latest) { commit_goes_back_to_coordinator(sent, weights, latest) }
   }
 }
 
@@ -188,20 +189,20 @@ spec fn leader_of(sent: [Message], stamp: Stamp) -> SiteId {
 // Once a majority has stamped a direction, no attempt from then on proposes the other. The later
 // attempt's backers include one of that majority, so the latest stamp that they report is no older
 // than the carried one, and by induction it points the same way.
-proof fn later_attempts_follow(sent: [Message], site_count: Int, carried: Proposal, stamp: Stamp) {
-  require is_lawful(sent, site_count), is_carried(sent, site_count, carried)
+proof fn later_attempts_follow(sent: [Message], weights: Weights, carried: Proposal, stamp: Stamp) {
+  require is_lawful(sent, weights), is_carried(sent, weights, carried)
   require was_proposed(sent, stamp), carried.stamp.attempt <= stamp.attempt
   claim stamp.direction == carried.stamp.direction
   decreases stamp.attempt - carried.stamp.attempt
 
   if stamp.attempt == carried.stamp.attempt {
-    one_proposal_for_each_attempt(sent, site_count, carried.stamp, stamp)
+    one_proposal_for_each_attempt(sent, weights, carried.stamp, stamp)
     return
   }
 
   spec leader = leader_of(sent, stamp)
   prove every election: Election {
-    if gives_mandate(sent, site_count, leader, election, stamp) {
+    if gives_mandate(sent, weights, leader, election, stamp) {
       stamp.direction == carried.stamp.direction
     }
   } by {
@@ -209,13 +210,13 @@ proof fn later_attempts_follow(sent: [Message], site_count: Int, carried: Propos
 
     // The site in common acknowledged before it reported, or it would have refused to.
     prove is_as_late(election.latest, carried.stamp)
-    if election.latest is some(latest) { later_attempts_follow(sent, site_count, carried, latest) }
+    if election.latest is some(latest) { later_attempts_follow(sent, weights, carried, latest) }
   }
 }
 
 // Two majorities have a backer in common, so they elected the same leader.
-proof fn one_proposal_for_each_attempt(sent: [Message], site_count: Int, a: Stamp, b: Stamp) {
-  require is_lawful(sent, site_count), was_proposed(sent, a), was_proposed(sent, b)
+proof fn one_proposal_for_each_attempt(sent: [Message], weights: Weights, a: Stamp, b: Stamp) {
+  require is_lawful(sent, weights), was_proposed(sent, a), was_proposed(sent, b)
   require a.attempt == b.attempt
   claim a == b
 
@@ -223,8 +224,8 @@ proof fn one_proposal_for_each_attempt(sent: [Message], site_count: Int, a: Stam
   spec leader_b = leader_of(sent, b)
   prove every first: Election {
     every second: Election {
-      if gives_mandate(sent, site_count, leader_a, first, a)
-          and gives_mandate(sent, site_count, leader_b, second, b) {
+      if gives_mandate(sent, weights, leader_a, first, a)
+          and gives_mandate(sent, weights, leader_b, second, b) {
         leader_a == leader_b
       }
     }

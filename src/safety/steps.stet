@@ -5,7 +5,7 @@ import ./conduct { is_good_conduct, is_in_step }
 import ./history { is_lawful }
 
 pub fn receive(edit site: Site, message: Message, sent: ProofOnly<List<Message>>) -> Message? {
-  proved require is_in_step(site, sent) and is_lawful(sent, site.site_count)
+  proved require is_in_step(site, sent) and is_lawful(sent, site.weights)
   proved require sent.has(message) and message.is_for(site.id)
   claim is_good_conduct(old site, site, result, sent)
 
@@ -13,7 +13,7 @@ pub fn receive(edit site: Site, message: Message, sent: ProofOnly<List<Message>>
 }
 
 pub fn time_out(edit site: Site, sent: ProofOnly<List<Message>>) -> Message? {
-  proved require is_in_step(site, sent) and is_lawful(sent, site.site_count)
+  proved require is_in_step(site, sent) and is_lawful(sent, site.weights)
   claim is_good_conduct(old site, site, result, sent)
 
   site.time_out()

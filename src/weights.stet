@@ -1,0 +1,34 @@
+// How much each site counts toward a majority.
+
+pub const max_weight = 1_000_000
+
+pub type Weight = Int where 0 <= it <= max_weight
+
+// Every site and every tally has these, so they share one list.
+pub type Weights { pub readonly by_site: Frozen<List<Weight>>, pub readonly total: Int }
+  claim @total == @by_site.sum(), @total > 0
+
+pub fn Weights.new(by_site: [Weight]) -> Weights {
+  require by_site.any(weight => weight > 0)
+  claim result.by_site.value == by_site
+
+  Weights { by_site: Frozen.of(copy by_site), total: by_site.sum(weight => Int(weight)) }
+}
+
+// Every site weighs 1.
+pub fn Weights.equal(site_count: Size) -> Weights { Weights(List.filled(site_count, 1)) }
+
+pub fn Weights.site_count(self) -> Size { @by_site.size }
+
+// The least weight that's more than half of the total.
+pub fn Weights.majority(self) -> Int { @total / 2 + 1 }
+
+// The weight of the sites that are marked as members.
+pub spec fn Weights.held_by(self, members: [Bool]) -> Int {
+  range_list(0, @by_site.size)
+    .sum(id => if members.get(id) == true { @by_site.get(id) else 0 } else { 0 })
+}
+
+expect [1, 2, 3, 4, 5].map(size => Weights.equal(size).majority()) == [1, 2, 2, 3, 3]
+expect Weights([2, 1, 1, 1]).majority() == 3
+expect Weights([0, max_weight, 0]).majority() == 500_001
