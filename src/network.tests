@@ -68,6 +68,18 @@ test "a coordinator that's a majority alone still needs every vote" {
   expect decisions(weighted([5, 1, 0], [phase("aa.")])) == [:abort, :abort, none]
 }
 
+test "an observer coordinates, and its vote of no rules out a commit" {
+  vote = each(Vote.all)
+  var cluster = Cluster([vote, :yes, :yes], Weights([0, 1, 1]))
+  expect run_phase(edit cluster, phase("aaa")).size <= 5
+  expect decisions(cluster).all(outcome => outcome == if vote is :yes { :commit } else { :abort })
+}
+
+test "a stand-in follows an attempt that only an observer reports" {
+  cluster = weighted([1, 0, 2], [phase("aaa", 2), phase("aab", 1), phase(".aa")])
+  expect decisions(cluster) == [none, :commit, :commit]
+}
+
 test "a minority learns the outcome from any site that knows it" {
   cluster = all_yes(5, [phase("aaaaa", 3), phase("aaabb"), phase("..aa.")])
   expect decisions(cluster) == [:commit, :commit, :commit, :commit, none]

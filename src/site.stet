@@ -4,11 +4,11 @@
 // The coordinator collects votes, proposes commit, and decides once a majority has acknowledged
 // that. A site that times out calls the roll. If a majority answers, the one with the longest
 // streak stands for a new attempt, collects reports until it times out again, and goes on as the
-// coordinator would.
+// coordinator would. An observer never stands, but does all else that a site does.
 import ./messages { Attempt, Body, Direction, Message, Rank, Stamp, Streak, is_as_late }
 import ./progress/polls { announces, is_responsive, takes_initiative }
 import ./tally { SiteId, Tally }
-import ./weights { Weights }
+import ./weights { Weight, Weights }
 
 pub const coordinator: SiteId = 0
 pub const first_attempt: Attempt = 1
@@ -29,7 +29,7 @@ pub type Role =
   | standing(Election)
   | proposing(Proposal)
 
-pub data Contender { id: SiteId, rank: Rank }
+pub data Contender { id: SiteId, weight: Weight, rank: Rank }
 
 // `favorite` is the best contender so far, among the caller and the sites that have answered.
 pub data RollCall { present: Tally, highest_attempt: Attempt, favorite: Contender }
@@ -134,7 +134,7 @@ pub fn Site.receive(edit self, message: Message) -> Message? {
     :veto => @adopt(message.from, :abort)
     :roll_call => @reply(message.from, :present(@joined, @rank()))
     :present(attempt, rank) => {
-      @count_present(Contender { id: message.from, rank }, attempt)
+      @count_present(@contender(message.from, rank), attempt)
       none
     }
     :candidacy(attempt) => @back(message.from, attempt)
@@ -197,7 +197,7 @@ pub fn Site.time_out(edit self) -> Message? {
     return @propose(Stamp { direction, attempt: election.attempt }, basis: election.latest)
   }
 
-  favorite = Contender { id: @id, rank: Rank { is_leading: false, streak: @streak } }
+  favorite = @contender(@id, Rank { is_leading: false, streak: @streak })
   @role = :calling_roll(RollCall { present: Tally(@weights), highest_attempt: @joined, favorite })
   @broadcast(:roll_call)
 }
@@ -213,12 +213,22 @@ pub fn RollCall.nominee(self) -> SiteId? {
   if @present.is_majority() { @favorite.id } else { none }
 }
 
+// Observers rank last. Every majority has a site that isn't one, so they're never nominated.
+//
 // A site that's already leading is left to finish. Otherwise the longest streak wins, so that a
 // site that comes and goes falls behind those that stay connected, and can't keep them waiting.
 fn Contender.outranks(self, other: Contender) -> Bool {
+  if @is_observer() != other.is_observer() { return other.is_observer() }
   if @rank.is_leading != other.rank.is_leading { return @rank.is_leading }
   if @rank.streak != other.rank.streak { return @rank.streak > other.rank.streak }
+  if @weight != other.weight { return @weight > other.weight }
   @id < other.id
+}
+
+fn Contender.is_observer(self) -> Bool { @weight == 0 }
+
+fn Site.contender(self, id: SiteId, rank: Rank) -> Contender {
+  Contender { id, weight: @weights.by_site[id], rank }
 }
 
 fn Site.rank(self) -> Rank {

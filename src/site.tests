@@ -7,8 +7,8 @@ fn present(joined: Attempt, streak: Streak = 0, is_leading: Bool = false) -> Bod
 }
 
 // Site 1 of five, which has voted yes and then timed out.
-fn calling_site() -> Site {
-  var site = Site(1, Weights.equal(5), :yes)
+fn calling_site(weights: [Weight] = [1, 1, 1, 1, 1]) -> Site {
+  var site = Site(1, Weights(weights), :yes)
   _ = site.hear(coordinator, :vote_request)
   _ = site.time_out()
   site
@@ -74,6 +74,37 @@ test "a longer streak beats a lower number, and a site that's already leading be
   }
 
   expect site.time_out()?.body == question
+}
+
+// Whom that site nominates once all five have answered it, one of them with this answer.
+fn nominee_among(weights: [Weight], rival: SiteId, answer: Body) -> SiteId? {
+  var site = calling_site(weights)
+  for from in 0..5 {
+    _ = site.hear(from, if from == rival { answer } else { present(1) })
+  }
+
+  :calling_roll(roll) = site.role else panic("it stopped calling the roll")
+  roll.nominee()
+}
+
+test "weight breaks a tie of streaks, and the number only a tie of weights" {
+  expect nominee_among([1, 1, 2, 3, 3], 0, present(1)) == 3
+  expect nominee_among([1, 1, 2, 3, 3], 2, present(1, streak: 1)) == 2
+  expect nominee_among([1, 1, 2, 3, 3], 2, present(1, is_leading: true)) == 2
+}
+
+test "no site waits for an observer, whatever its streak, and even while it coordinates" {
+  answer = each(present(1), present(1, streak: 9), present(1, is_leading: true))
+  expect nominee_among([0, 1, 1, 1, 1], 0, answer) == 1
+}
+
+test "an observer keeps calling the roll, though its streak is the longest" {
+  var site = calling_site([0, 0, 1, 1, 1])
+  for streak in 0..3 {
+    _ = site.hear(1, present(1, streak))
+    for from in 2..5 { _ = site.hear(from, present(1)) }
+    expect site.time_out()?.body == :roll_call and site.streak == streak + 1
+  }
 }
 
 test "a streak ends with a crash, or with a question that no majority answers" {

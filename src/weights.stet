@@ -2,6 +2,7 @@
 
 pub const max_weight = 1_000_000
 
+// A site of weight 0 is an observer.
 pub type Weight = Int where 0 <= it <= max_weight
 
 // Every site and every tally has these, so they share one list.
@@ -23,10 +24,12 @@ pub fn Weights.site_count(self) -> Size { @by_site.size }
 // The least weight that's more than half of the total.
 pub fn Weights.majority(self) -> Int { @total / 2 + 1 }
 
+// Claims use this for a site's weight, since it has a value for any number.
+pub spec fn Weights.at(self, id: Int) -> Weight { @by_site.get(id) else 0 }
+
 // The weight of the sites that are marked as members.
 pub spec fn Weights.held_by(self, members: [Bool]) -> Int {
-  range_list(0, @by_site.size)
-    .sum(id => if members.get(id) == true { @by_site.get(id) else 0 } else { 0 })
+  range_list(0, @by_site.size).sum(id => if members.get(id) == true { @at(id) } else { 0 })
 }
 
 expect [1, 2, 3, 4, 5].map(size => Weights.equal(size).majority()) == [1, 2, 2, 3, 3]

@@ -84,7 +84,7 @@ pub spec fn Scene.is_on_course(self) -> Bool {
 
 pub spec fn Scene.is_leader_steadiest(self) -> Bool {
   every id in 0..@sites.size {
-    if @phase.are_together(id, @leader) { is_as_steady(@sites, @leader, id) }
+    if @phase.are_together(id, @leader) { is_as_steady(@weights, @sites, @leader, id) }
   }
 }
 

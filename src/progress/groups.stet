@@ -7,11 +7,13 @@ import ../weights { Weights }
 // The leader of a partition that has no majority.
 pub const nobody = -1
 
-// Whether `a` has the longer streak, or the same streak and a number that's no higher.
-pub spec fn is_as_steady(sites: [Site], a: Int, b: Int) -> Bool {
-  0 <= a < sites.size
-    and 0 <= b < sites.size
-    and (sites[a].streak > sites[b].streak or (sites[a].streak == sites[b].streak and a <= b))
+// Whether `a` ranks no lower than `b` when neither is leading. Observers come last, and then it
+// goes by the longer streak, the greater weight and the lower number.
+pub spec fn is_as_steady(weights: Weights, sites: [Site], a: Int, b: Int) -> Bool {
+  if not (0 <= a < sites.size and 0 <= b < sites.size) { return false }
+  if (weights.at(a) > 0) != (weights.at(b) > 0) { return weights.at(a) > 0 }
+  wins_tie = weights.at(a) > weights.at(b) or (weights.at(a) == weights.at(b) and a <= b)
+  sites[a].streak > sites[b].streak or (sites[a].streak == sites[b].streak and wins_tie)
 }
 
 // The steadiest of the sites before `end` that are in a connected majority.
@@ -19,12 +21,12 @@ pub spec fn steadiest(phase: Phase, weights: Weights, sites: [Site], end: Int) -
   require end <= sites.size
   claim result == nobody or (result < end and phase.is_in_majority(weights, result))
   claim every id in 0..end {
-    if phase.is_in_majority(weights, id) { is_as_steady(sites, result, id) }
+    if phase.is_in_majority(weights, id) { is_as_steady(weights, sites, result, id) }
   }
 
   if end <= 0 { return nobody }
   best = steadiest(phase, weights, sites, end - 1)
-  if phase.is_in_majority(weights, end - 1) and not is_as_steady(sites, best, end - 1) {
+  if phase.is_in_majority(weights, end - 1) and not is_as_steady(weights, sites, best, end - 1) {
     end - 1
   } else {
     best

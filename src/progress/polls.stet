@@ -46,14 +46,20 @@ pub spec fn is_leading(site: Site) -> Bool {
 }
 
 pub spec fn as_contender(site: Site) -> Contender {
-  Contender { id: site.id, rank: Rank { is_leading: is_leading(site), streak: site.streak } }
+  Contender {
+    id: site.id,
+    weight: site.weights.at(site.id),
+    rank: Rank { is_leading: is_leading(site), streak: site.streak },
+  }
 }
 
 // Whether a roll call would rather nominate `a` than `b`.
 pub spec fn is_preferred(a: Contender, b: Contender) -> Bool {
+  if (a.weight > 0) != (b.weight > 0) { return a.weight > 0 }
+  wins_tie = a.weight > b.weight or (a.weight == b.weight and a.id < b.id)
   (a.rank.is_leading and not b.rank.is_leading)
     or (a.rank.is_leading == b.rank.is_leading
-      and (a.rank.streak > b.rank.streak or (a.rank.streak == b.rank.streak and a.id < b.id)))
+      and (a.rank.streak > b.rank.streak or (a.rank.streak == b.rank.streak and wins_tie)))
 }
 
 pub spec fn is_answer(question: Body, body: Body) -> Bool {
@@ -140,7 +146,12 @@ pub spec fn counts(before: Poll, message: Message, after: Poll) -> Bool {
     and message.from < before.answers.answered.size
     and after.answers.answered == before.answers.answered.with_item_at(message.from, true)
     and (if message.body is :present(joined, rank) and before.favorite is some(favorite) {
-      newcomer = Contender { id: message.from, rank }
+      newcomer = Contender {
+        id: message.from,
+        weight: before.answers.weights.at(message.from),
+        rank,
+      }
+
       after.highest_attempt == max(before.highest_attempt, joined)
         and after.favorite == if is_preferred(newcomer, favorite) { newcomer } else { favorite }
     })
