@@ -1,4 +1,4 @@
-// finish VOTES PHASE...
+// finish [--weights WEIGHTS] VOTES PHASE...
 //
 // Runs one transaction through a sequence of network partitions, and prints what becomes of it.
 import cli
@@ -6,7 +6,7 @@ import io
 import system
 import ./cluster { Cluster }
 import ./network { Phase, run_phase }
-import ./report
+import ./report { Wording }
 import ./scenario
 import ./site { Vote }
 import ./weights { Weights }
@@ -19,20 +19,31 @@ data Options {
   // groups of connected sites, as in 1,4/2-3, or all or none. Sites that aren't named are down.
   // Add :N to cut the phase short after N rounds
   phases: List<Text>,
+  // a weight from 0 to 1000000 for each site, as in 2,1,1,0. A majority holds more than half of the
+  // total. A site of weight 0 is an observer, and never stands for election. By default each is 1
+  weights: cli.AnyText?,
   // leave out what happens in each round
   quiet: Bool,
 }
 
-Options is cli.Cli { votes as "VOTES", phases as "PHASE", quiet as "-q --quiet" }
+Options is cli.Cli {
+  votes as "VOTES", phases as "PHASE", weights as "--weights WEIGHTS", quiet as "-q --quiet"
+}
 
-fn simulate_transaction(votes: [Vote], phases: [Phase], is_quiet: Bool) {
-  var cluster = Cluster(votes, Weights.equal(votes.size))
-  io.write_stdout(report.introduction(cluster.sites, cluster.weights))
+fn simulate_transaction(
+  votes: [Vote],
+  weights: Weights,
+  phases: [Phase],
+  wording: Wording,
+  is_quiet: Bool,
+) {
+  var cluster = Cluster(votes, weights)
+  io.write_stdout(report.introduction(cluster.sites, weights, wording))
   for index, phase in phases {
     io.write_stdout(report.heading(index + 1, phase))
     rounds = run_phase(edit cluster, phase)
     if not is_quiet { io.write_stdout(report.history(rounds)) }
-    io.write_stdout(report.states(cluster.sites, phase))
+    io.write_stdout(report.states(cluster.sites, phase, wording))
   }
 
   io.write_stdout(report.conclusion(cluster.sites))
@@ -45,6 +56,13 @@ fn refuse(place: Str, mistake: scenario.Mistake) -> u8 {
 fn main() -> u8 {
   options = cli.read<Options>("finish") catch e { return cli.report(e) }
   votes = scenario.parse_votes(options.votes) catch mistake { return refuse("votes", mistake) }
+  weights = if options.weights is some(given) {
+    scenario.parse_weights(given.text(), votes.size) catch mistake {
+      return refuse("weights", mistake)
+    }
+  } else {
+    Weights.equal(votes.size)
+  }
 
   var phases = List<Phase>()
   for index, text in if options.phases.is_empty() { ["all"] } else { options.phases } {
@@ -55,7 +73,8 @@ fn main() -> u8 {
     phases.push(phase)
   }
 
-  simulate_transaction(votes, phases, options.quiet) catch e {
+  wording: Wording = if options.weights is none { :by_count } else { :by_weight }
+  simulate_transaction(votes, weights, phases, wording, options.quiet) catch e {
     return io.report(1, "finish: output was lost: {e}")
   }
 

@@ -71,6 +71,23 @@ test "a site whose roll call finds a candidate waits for it to finish" with scen
   })
 }
 
+test "weights change the wording, even if they're all 1" with scenarios {
+  with_tool(() => {
+    stdout = run_command("-q --weights 1,1,1 yes,yes,yes all:3 2").stdout
+    expect stdout.starts_with(
+      "Votes: yes, yes, yes. Weights: 1, 1, 1. Site 1 coordinates, and a majority is weight 2 of 3.\n"
+    )
+    expect stdout.contains("its roll call (has weight 1, needs 2, lacks sites 1,3)\n")
+  })
+}
+
+test "the help describes weights and observers" with scenarios {
+  with_tool(() => {
+    stdout = run_command("--help").stdout
+    expect stdout.contains("--weights WEIGHTS") and stdout.contains("observer")
+  })
+}
+
 test "a mistake is reported before anything runs" with scenarios {
   (arguments, message) = each(
     ("yes,maybe", "votes: a vote is yes or no, not 'maybe'"),
@@ -78,6 +95,11 @@ test "a mistake is reported before anything runs" with scenarios {
     ("yes,yes 1/1", "phase 1: site 1 is named twice"),
     ("yes,yes a", "phase 1: expected a site such as 2 or a range such as 2-4, not 'a'"),
     ("yes,yes all:x", "phase 1: expected a number of rounds after the colon, not 'x'"),
+    ("--weights 2,1 yes,yes,yes", "weights: expected 3 weights, one for each vote, but got 2"),
+    ("--weights 2,1 yes", "weights: expected 1 weight, one for each vote, but got 2"),
+    ("--weights 0,0,0 yes,yes,yes all", "weights: at least one site needs a weight above 0"),
+    ("--weights -1,2 yes,yes", "weights: a weight is a whole number from 0 to 1000000, not '-1'"),
+    ("--weights -q yes", "weights: a weight is a whole number from 0 to 1000000, not '-q'"),
   )
   with_tool(() => {
     expect run_command(arguments) == CommandResult { exit_code: 2, stderr: "finish: {message}\n" }

@@ -6,9 +6,19 @@ import ./site { Grounds, Site, State, first_attempt }
 import ./tally { SiteId, Tally }
 import ./weights { Weights }
 
-pub fn introduction(sites: [Site], weights: Weights) -> Text {
+// How a majority is described. It's by weight if the user gave weights, even if they're all 1.
+pub type Wording = by_count | by_weight
+
+pub fn introduction(sites: [Site], weights: Weights, wording: Wording) -> Text {
   votes = sites.map(site => site.vote.name).join(", ")
-  "Votes: {votes}. Site 1 coordinates, and a majority is {weights.majority()} of {weights.total}.\n"
+  majority = "{weights.majority()} of {weights.total}"
+  match wording {
+    :by_count => "Votes: {votes}. Site 1 coordinates, and a majority is {majority}.\n"
+    :by_weight => {
+      listed = weights.by_site.map(weight => "{weight}").join(", ")
+      "Votes: {votes}. Weights: {listed}. Site 1 coordinates, and a majority is weight {majority}.\n"
+    }
+  }
 }
 
 pub fn heading(number: Int, phase: Phase) -> Text {
@@ -44,9 +54,9 @@ pub fn history(rounds: [Round]) -> Text {
 }
 
 // A line for each site, with its state, and why it decided or what it's waiting for.
-pub fn states(sites: [Site], phase: Phase) -> Text {
+pub fn states(sites: [Site], phase: Phase, wording: Wording) -> Text {
   rows: List<List<Text>> = sites.map(site => {
-    reason: Text = if phase.is_up(site.id) { explain(site) } else { "down" }
+    reason: Text = if phase.is_up(site.id) { explain(site, wording) } else { "down" }
     ["  site {site.id + 1}", describe_state(site.state), reason]
   })
 
@@ -116,7 +126,7 @@ fn describe_grounds(grounds: Grounds) -> Text {
   }
 }
 
-fn explain(site: Site) -> Text {
+fn explain(site: Site, wording: Wording) -> Text {
   if site.state is :decided(_, grounds) { return describe_grounds(grounds) }
 
   match site.role {
@@ -132,7 +142,7 @@ fn explain(site: Site) -> Text {
     :collecting_votes(votes) =>
       "waiting for votes from {named(members(votes, have_answered: false))}"
     :calling_roll(roll) => match roll.nominee() {
-      none => "waiting for a majority to answer its roll call {progress(roll.present)}"
+      none => "waiting for a majority to answer its roll call {progress(roll.present, wording)}"
       some(id) if roll.favorite.rank.is_leading => "waiting for site {id + 1} to finish its attempt"
       some(id) if id == site.id => "heard a majority, and will stand when it times out"
       some(id) => "waiting for site {id + 1} to stand"
@@ -140,15 +150,24 @@ fn explain(site: Site) -> Text {
     :standing(election) if election.backers.is_majority() =>
       "elected for attempt {election.attempt}, and waiting for any more reports"
     :standing(election) =>
-      "waiting to be elected for attempt {election.attempt} {progress(election.backers)}"
+      "waiting to be elected for attempt {election.attempt} {progress(election.backers, wording)}"
     :proposing(proposal) => {
       Stamp { direction, attempt } = proposal.stamp
-      "waiting for acknowledgments of {direction.name} in attempt {attempt} {progress(proposal.acknowledged)}"
+      "waiting for acknowledgments of {direction.name} in attempt {attempt} {progress(proposal.acknowledged, wording)}"
     }
   }
 }
 
-fn progress(tally: Tally) -> Text { "(has {tally.weight}, needs {tally.weights.majority()})" }
+fn progress(tally: Tally, wording: Wording) -> Text {
+  needed = tally.weights.majority()
+  match wording {
+    :by_count => "(has {tally.count}, needs {needed})"
+    :by_weight => {
+      lacking = members(tally, have_answered: false).filter(id => tally.weights.by_site[id] > 0)
+      "(has weight {tally.weight}, needs {needed}, lacks {named(lacking)})"
+    }
+  }
+}
 
 fn members(tally: Tally, have_answered: Bool) -> List<SiteId> {
   var ids = List<SiteId>()

@@ -1,10 +1,14 @@
-// Reads the votes and the phases that the user typed.
+// Reads the votes, the weights and the phases that the user typed.
 import ./network { Phase }
 import ./site { Vote }
 import ./tally { SiteId }
+import ./weights { Weight, Weights, max_weight }
 
 pub type Mistake =
   | bad_vote(Text)
+  | bad_weight(Text)
+  | wrong_weight_count(given: Size, site_count: Size)
+  | only_observers
   | bad_sites(Text)
   | no_such_site(number: Int, site_count: Size)
   | repeated_site(number: Int)
@@ -13,6 +17,10 @@ pub type Mistake =
 pub fn Mistake.message(self) -> Text {
   match self {
     :bad_vote(word) => "a vote is yes or no, not '{word}'"
+    :bad_weight(word) => "a weight is a whole number from 0 to {max_weight}, not '{word}'"
+    :wrong_weight_count(given, site_count) =>
+      "expected {site_count.with_noun("weight", "weights")}, one for each vote, but got {given}"
+    :only_observers => "at least one site needs a weight above 0"
     :bad_sites(word) => "expected a site such as 2 or a range such as 2-4, not '{word}'"
     :no_such_site(number, site_count) =>
       "there's no site {number}, since the votes are for sites 1 to {site_count}"
@@ -30,6 +38,20 @@ pub fn parse_votes(text: Str) -> List<Vote> {
 
   votes
 }
+
+// Reads a list such as "2,1,0", which has a weight for each site.
+pub fn parse_weights(text: Str, site_count: Size) -> Weights {
+  var weights = List<Weight>()
+  for word in text.split(',') {
+    weights.push(parse_weight(word) else fail Mistake.bad_weight(word))
+  }
+
+  if weights.size != site_count { fail Mistake.wrong_weight_count(weights.size, site_count) }
+  if weights.all(weight => weight == 0) { fail Mistake.only_observers }
+  Weights(weights)
+}
+
+fn parse_weight(digits: Str) -> Weight? { Weight.of(try digits.parse_digits(10)) }
 
 // Reads a phase such as "1,4/2-3:5", in which sites 1 and 4 are cut off from sites 2 and 3 for five
 // rounds, and any others are down.
