@@ -1,4 +1,5 @@
 import random
+import ./drawn { draw_majority, draw_weights }
 import ./messages { Stamp }
 
 // Delivers the oldest message to those of these sites that it's for, and discards it.
@@ -75,9 +76,16 @@ test "after any loss, delay, repeat or crash, sites agree and a connected majori
   seed: u32,
 ) {
   var rng = random.new(seed)
+  is_weighted = each(false, true)
   for _ in 0..20 {
     votes = List.filled_by(1 + rng.below(6), _ => if rng.below(30) == 0 { Vote.no } else { :yes })
-    var cluster = Cluster(votes, Weights.equal(votes.size))
+    weights = if is_weighted {
+      Weights(draw_weights(edit rng, votes.size))
+    } else {
+      Weights.equal(votes.size)
+    }
+
+    var cluster = Cluster(votes, weights)
 
     // Most runs get past the voting, since otherwise nearly all would abort at once.
     if rng.below(4) > 0 {
@@ -89,7 +97,7 @@ test "after any loss, delay, repeat or crash, sites agree and a connected majori
     // The survivors' timers run in any order, but slower than their messages. It can take two
     // timeouts to be done with a stale election, and then one each to call the roll, stand and
     // propose.
-    var survivors = rng.sample(cluster.ids(), votes.size / 2 + 1)
+    var survivors = draw_majority(edit rng, weights)
     cluster.drain(survivors)
     for _ in 0..5 {
       rng.shuffle(edit survivors)
@@ -103,5 +111,6 @@ test "after any loss, delay, repeat or crash, sites agree and a connected majori
     decisions = Set.of(cluster.sites.filter_map(site => site.decision()))
     expect decisions.size == 1
     expect not (votes.has(:no) and decisions.has(:commit))
+    expect cluster.sites.all(site => weights.by_site[site.id] > 0 or site.last_stood == 1)
   }
 }

@@ -1,12 +1,19 @@
-// Draws votes and phases for tests. Most phases are short and have a large group, so that
+// Draws votes, weights and phases for tests. Most phases are short and have a large group, so that
 // recoveries get under way and are interrupted at every stage.
 import random
 import ./network { Phase }
 import ./site { Vote }
+import ./tally { SiteId }
+import ./weights { Weight, Weights }
 
-pub data Run { votes: List<Vote>, phases: List<Phase> }
+// `given_weights` is none for a run without --weights.
+pub data Run { votes: List<Vote>, phases: List<Phase>, given_weights: List<Weight>? = none }
 
-pub fn draw_run(edit rng: random.Rng) -> Run {
+pub fn Run.weights(self) -> Weights {
+  Weights(@given_weights else List.filled(@votes.size, Weight(1)))
+}
+
+pub fn draw_run(edit rng: random.Rng, is_weighted: Bool) -> Run {
   site_count = 1 + rng.below(7)
   votes = List.filled_by(site_count, _ => if rng.below(30) == 0 { Vote.no } else { :yes })
 
@@ -15,7 +22,41 @@ pub fn draw_run(edit rng: random.Rng) -> Run {
     Phase { group_of: List.filled(site_count, 0), max_rounds: [0, 1, 2, 2, 2, 3][rng.below(6)] },
   ]
   for _ in 0..rng.below(12) { phases.push(draw_phase(edit rng, site_count)) }
-  Run { votes, phases }
+  Run {
+    votes,
+    phases,
+    given_weights: if is_weighted { draw_weights(edit rng, site_count) } else { none },
+  }
+}
+
+// Most weights are small, so that observers, ties and exact halves are common.
+pub fn draw_weights(edit rng: random.Rng, site_count: Size) -> List<Weight> {
+  choices: List<Weight> = [0, 0, 0, 0, 1, 1, 1, 1, 2, 2, 2, 3, 3, 5, 1_000_000]
+  loop {
+    weights = List.filled_by(site_count, _ => choices[rng.below(choices.size)])
+    if weights.any(weight => weight > 0) { return weights }
+  }
+}
+
+// Whether these sites outweigh all the others.
+pub fn outweigh_the_rest(ids: [SiteId], weights: Weights) -> Bool {
+  var lead = 0
+  for id, weight in weights.by_site.value {
+    lead += if ids.has(id) { weight } else { -Int(weight) }
+  }
+
+  lead > 0
+}
+
+// Adds sites in a random order until they're a majority.
+pub fn draw_majority(edit rng: random.Rng, weights: Weights) -> List<SiteId> {
+  var ids = List.filled_by(weights.site_count(), id => SiteId(id)), members = List<SiteId>()
+  rng.shuffle(edit ids)
+  for id in ids {
+    if not outweigh_the_rest(members, weights) { members.push(id) }
+  }
+
+  members
 }
 
 fn draw_phase(edit rng: random.Rng, site_count: Size) -> Phase {
@@ -29,6 +70,10 @@ fn draw_phase(edit rng: random.Rng, site_count: Size) -> Phase {
 // The command line that asks for this run.
 pub fn Run.arguments(self) -> Text {
   var words = @votes.map(vote => vote.name).join(",")
+  if @given_weights is some(weights) {
+    words.add(" --weights {weights.map(weight => "{weight}").join(",")}")
+  }
+
   for phase in @phases {
     groups = groups_in(phase).map(group => group.map(number => "{number}").join(","))
     words.add(if groups.is_empty() { " none" } else { " {groups.join("/")}" })

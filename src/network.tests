@@ -1,5 +1,5 @@
 import random
-import ./drawn { draw_run }
+import ./drawn { draw_majority, draw_run, draw_weights, outweigh_the_rest }
 import ./plain { PlainNetwork }
 import ./site { State, Vote }
 import ./weights { Weight }
@@ -118,6 +118,7 @@ fn expect_safe(votes: [Vote], before: Cluster, after: Cluster) {
   outcomes = decisions(after)
   expect not (outcomes.has(:commit) and (outcomes.has(:abort) or votes.has(:no)))
   for id, outcome in decisions(before) { expect outcome is none or outcome == outcomes[id] }
+  expect after.sites.all(site => after.weights.by_site[site.id] > 0 or site.last_stood == 1)
 }
 
 fn sites_without_streaks(cluster: Cluster) -> List<Site> {
@@ -128,7 +129,10 @@ fn sites_without_streaks(cluster: Cluster) -> List<Site> {
     roll.favorite.rank.streak = 0
 
     // Streaks choose the favorite, but without a majority it's never nominated.
-    if not roll.present.is_majority() { roll.favorite.id = site.id }
+    if not roll.present.is_majority() {
+      roll.favorite.id = site.id
+      roll.favorite.weight = site.weights.by_site[site.id]
+    }
   }
 
   sites
@@ -150,8 +154,10 @@ fn expect_settles(start: Cluster, groups: Str) {
   expect run_phase(edit cluster, phase(groups, 21)).size <= 20
   outcomes = decisions(cluster)
   for id, group in groups.bytes {
-    is_majority = group != '.' and 2 * groups.bytes.count(other => other == group) > groups.size
-    if is_majority { expect outcomes[id] is not none }
+    peers = cluster.sites.map(site => site.id).filter(peer => groups[peer] == group)
+    if group != '.' and outweigh_the_rest(peers, cluster.weights) {
+      expect outcomes[id] is not none
+    }
   }
 
   // A site that's stuck loses its streak at its next timeout, and nothing else changes.
@@ -162,8 +168,17 @@ fn expect_settles(start: Cluster, groups: Str) {
 
 test "from the states that three sites reach in three attempts, they agree and a majority decides" {
   set_time_limit(120s)
-  votes = [each(Vote.all), each(Vote.all), each(Vote.all)]
-  var pending: List<Cluster> = [Cluster(votes, Weights.equal(votes.size))]
+  explore_three([each(Vote.all), each(Vote.all), each(Vote.all)], Weights.equal(3), attempts: 3)
+}
+
+test "so do three weighted sites, from the states that they reach in two attempts" {
+  set_time_limit(120s)
+  weights: [Weight; 3] = each([0, 1, 1], [1, 0, 2], [1, 1, 2], [1, 2, 2], [0, 0, 1], [3, 1, 1])
+  explore_three([:yes, :yes, :yes], Weights(weights), attempts: 2)
+}
+
+fn explore_three(votes: [Vote], weights: Weights, attempts: Attempt) {
+  var pending: List<Cluster> = [Cluster(votes, weights)]
   var seen = Set<(List<Site>, List<Message>)>()
   while pending.pop() is some(before) {
     for groups in splits_of_three { expect_settles(before, groups) }
@@ -171,7 +186,7 @@ test "from the states that three sites reach in three attempts, they agree and a
       var after = copy before
       _ = run_phase(edit after, phase(groups, 1))
       expect_safe(votes, before, after)
-      is_in_bounds = after.sites.all(site => site.last_stood <= 3)
+      is_in_bounds = after.sites.all(site => site.last_stood <= attempts)
 
       // Of the states that differ only in their streaks, one stands for the rest.
       key = (sites_without_streaks(after), messages_without_streaks(after))
@@ -182,10 +197,17 @@ test "from the states that three sites reach in three attempts, they agree and a
 
 test "after random partitions of up to seven sites, they agree and a majority decides" (seed: u32) {
   var rng = random.new(seed)
+  is_weighted = each(false, true)
   for _ in 0..10 {
     site_count = 1 + rng.below(7)
     votes = List.filled_by(site_count, _ => if rng.below(30) == 0 { Vote.no } else { :yes })
-    var cluster = Cluster(votes, Weights.equal(votes.size))
+    weights = if is_weighted {
+      Weights(draw_weights(edit rng, site_count))
+    } else {
+      Weights.equal(site_count)
+    }
+
+    var cluster = Cluster(votes, weights)
     _ = run_phase(edit cluster, phase("a".repeat(site_count), rng.below(4)))
     for _ in 0..12 {
       groups =
@@ -200,9 +222,9 @@ test "after random partitions of up to seven sites, they agree and a majority de
 
 test "the network agrees with a plain version" (seed: u32) {
   var rng = random.new(seed)
-  run = draw_run(edit rng)
-  var cluster = Cluster(run.votes, Weights.equal(run.votes.size))
-  var plain = PlainNetwork(run.votes, Weights.equal(run.votes.size))
+  run = draw_run(edit rng, is_weighted: each(false, true))
+  var cluster = Cluster(run.votes, run.weights())
+  var plain = PlainNetwork(run.votes, run.weights())
   for each_phase in run.phases {
     losses = run_phase(edit cluster, each_phase).map(round => Int(round.lost))
     expect losses == plain.run(each_phase).map(round => round.lost)
@@ -215,8 +237,8 @@ data WatchedRound { before: Cluster, group_of: List<Size?>, round: Round, after:
 // Draws a run, and plays it one round at a time.
 fn watch_rounds(seed: u32) -> List<WatchedRound> {
   var rng = random.new(seed), watched = List<WatchedRound>()
-  run = draw_run(edit rng)
-  var cluster = Cluster(run.votes, Weights.equal(run.votes.size))
+  run = draw_run(edit rng, is_weighted: each(false, true))
+  var cluster = Cluster(run.votes, run.weights())
   for each_phase in run.phases {
     group_of = each_phase.group_of
     for _ in 0..(each_phase.max_rounds else 12) {
@@ -307,12 +329,12 @@ test "a majority that stays the same decides, while the other sites split, crash
   seed: u32,
 ) {
   var rng = random.new(seed)
-  run = draw_run(edit rng)
-  var cluster = Cluster(run.votes, Weights.equal(run.votes.size))
+  run = draw_run(edit rng, is_weighted: each(false, true))
+  var cluster = Cluster(run.votes, run.weights())
   for each_phase in run.phases { _ = run_phase(edit cluster, each_phase) }
 
   site_count = run.votes.size
-  members = rng.sample(cluster.sites.map(site => site.id), site_count / 2 + 1)
+  members = draw_majority(edit rng, cluster.weights)
   for _ in 0..37 {
     _ = run_phase(edit cluster, around(edit rng, members, site_count))
   }
@@ -374,14 +396,16 @@ test "whatever came before, and whatever one other site does, a connected majori
   seed: u32,
 ) {
   var rng = random.new(seed)
-  run = draw_run(edit rng)
+  run = draw_run(edit rng, is_weighted: each(false, true))
   site_count = run.votes.size
-  if site_count < 3 { return }
-  var cluster = Cluster(run.votes, Weights.equal(run.votes.size))
+  ids = List.filled_by(site_count, id => SiteId(id))
+  all_but_one = ids.map(other => ids.filter(id => id != other))
+  majorities = all_but_one.filter(members => outweigh_the_rest(members, run.weights()))
+  if majorities.is_empty() { return }
+  var cluster = Cluster(run.votes, run.weights())
   for each_phase in run.phases {
     _ = run_phase(edit cluster, each_phase)
-    members = rng.sample(cluster.sites.map(site => site.id), site_count - 1)
-    expect_cannot_be_held_up(cluster, members)
+    expect_cannot_be_held_up(cluster, majorities[rng.below(majorities.size)])
   }
 }
 
@@ -393,16 +417,23 @@ test "two sites can't hold up the other three by taking turns" {
   expect_cannot_be_held_up(cluster, members)
 }
 
+test "two sites can't hold up a majority by being heavier, or by being observers" {
+  (weights, members): (List<Weight>, List<SiteId>) =
+    each(([3, 3, 2, 2, 3], [2, 3, 4]), ([0, 0, 1], [2]), ([0, 1, 1, 3], [0, 3]))
+  everyone = phase("a".repeat(weights.size), 3)
+  expect_cannot_be_held_up(weighted(weights, [everyone, phase(".".repeat(weights.size))]), members)
+}
+
 test "a bare majority of up to seven sites decides, while the others repeat any moves" (seed: u32) {
   var rng = random.new(seed)
-  run = draw_run(edit rng)
-  var start = Cluster(run.votes, Weights.equal(run.votes.size))
+  run = draw_run(edit rng, is_weighted: each(false, true))
+  var start = Cluster(run.votes, run.weights())
   for each_phase in run.phases.first_items(1 + rng.below(4)) {
     _ = run_phase(edit start, each_phase)
   }
 
   site_count = run.votes.size
-  members = rng.sample(start.sites.map(site => site.id), site_count / 2 + 1)
+  members = draw_majority(edit rng, start.weights)
   moves = moves_around(members, site_count)
   for _ in 0..20 {
     // The others have to be there for much of the time, or they're never chosen to stand.

@@ -2,7 +2,7 @@
 // the plain network. The words are written out again here, so that a slip in report.stet shows.
 import random
 import server/scenarios { run_command }
-import ./drawn { Run, draw_run, groups_in }
+import ./drawn { Run, draw_run, groups_in, outweigh_the_rest }
 import ./main { with_tool }
 import ./messages { Stamp }
 import ./network { Phase }
@@ -12,7 +12,6 @@ import ./tally { Tally }
 import ./transcript {
   PrintedRound, PrintedSite, Said, Transcript, number, read_sentence, read_transcript,
 }
-import ./weights { Weights }
 
 fn print(arguments: Str) -> Transcript {
   outcome = run_command(arguments)
@@ -23,25 +22,32 @@ fn print(arguments: Str) -> Transcript {
 test "the states, the rounds and the result that are printed are what the sites did" (seed: u32)
     with scenarios {
   var rng = random.new(seed)
-  with_tool(() => for _ in 0..5 { expect_faithful(draw_run(edit rng)) })
+  is_weighted = each(false, true)
+  with_tool(() => for _ in 0..5 { expect_faithful(draw_run(edit rng, is_weighted)) })
 }
 
 fn expect_faithful(run: Run) {
   transcript = print(run.arguments())
   votes = run.votes.map(vote => if vote is :yes { "yes" } else { "no" }).join(", ")
-  majority = "{run.votes.size / 2 + 1} of {run.votes.size}"
   expect transcript.introduction
-    == "Votes: {votes}. Site 1 coordinates, and a majority is {majority}."
+    == if run.given_weights is some(weights) {
+      listed = weights.map(weight => "{weight}").join(", ")
+      total = weights.sum(weight => Int(weight))
+      "Votes: {votes}. Weights: {listed}. Site 1 coordinates, and a majority is weight {total / 2 + 1} of {total}."
+    } else {
+      "Votes: {votes}. Site 1 coordinates, and a majority is {run.votes.size / 2 + 1} of {run.votes.size}."
+    }
+
   expect transcript.phases.size == run.phases.size
 
-  var plain = PlainNetwork(run.votes, Weights.equal(run.votes.size))
+  var plain = PlainNetwork(run.votes, run.weights())
   for index, phase in run.phases {
     printed = transcript.phases[index]
     expect printed.groups.map(group => read_sentence(group)) == heading_for(phase)
     rounds = plain.run(phase)
     expect printed.rounds.size == rounds.size
-    for position, round in rounds { expect_round(printed.rounds[position], round) }
-    expect printed.sites == plain.sites.map(site => row_for(site, phase))
+    for position, round in rounds { expect_round(printed.rounds[position], round, run) }
+    expect printed.sites == plain.sites.map(site => row_for(site, phase, run))
   }
 
   expect transcript.result.sorted_by(said => said.site) == plain.sites.map(site => {
@@ -69,9 +75,9 @@ fn heading_for(phase: Phase) -> List<List<Said>> {
   parts
 }
 
-fn expect_round(printed: PrintedRound, round: PlainRound) {
+fn expect_round(printed: PrintedRound, round: PlainRound, run: Run) {
   acts = Set.of(round.events.filter_map(event => {
-    Said { site: event.after.id + 1, words: try act_words(event) }
+    Said { site: event.after.id + 1, words: try act_words(event, run) }
   }))
 
   expect Set.of(printed.acts) == acts and printed.acts.size == acts.size
@@ -87,10 +93,10 @@ fn expect_round(printed: PrintedRound, round: PlainRound) {
 }
 
 // The program goes by the message that a site sent. This goes by how the site changed, if it did.
-fn act_words(event: Event) -> Text? {
+fn act_words(event: Event, run: Run) -> Text? {
   Event { before, after, sent } = event
   if before.state is :decided(_, _) { return sent.map(_ => "answered with the outcome") }
-  if after.state is :decided(_, _) { return "{state_words(after)}: {reason_words(after)}" }
+  if after.state is :decided(_, _) { return "{state_words(after)}: {reason_words(after, run)}" }
   if after.state != before.state {
     return if after.state is :voted_yes { "voted yes" } else { "entered {state_words(after)}" }
   }
@@ -123,8 +129,8 @@ fn act_words(event: Event) -> Text? {
   }
 }
 
-fn row_for(site: Site, phase: Phase) -> PrintedSite {
-  reason: Text = if phase.group_of[site.id] is none { "down" } else { reason_words(site) }
+fn row_for(site: Site, phase: Phase, run: Run) -> PrintedSite {
+  reason: Text = if phase.group_of[site.id] is none { "down" } else { reason_words(site, run) }
   PrintedSite { state: state_words(site), reason }
 }
 
@@ -142,8 +148,7 @@ fn stamp_words(stamp: Stamp) -> Text {
   "tentative {if stamp.direction is :commit { "commit" } else { "abort" }} (attempt {stamp.attempt})"
 }
 
-fn reason_words(site: Site) -> Text {
-  needed = site.weights.site_count() / 2 + 1
+fn reason_words(site: Site, run: Run) -> Text {
   match (site.state, site.role) {
     (:decided(_, :voted_no), _) => "voted no"
     (:decided(_, :timed_out), _) => "timed out before the voting finished"
@@ -154,11 +159,10 @@ fn reason_words(site: Site) -> Text {
     (:tentative(stamp), :following(leader)) if stamp.attempt == site.joined =>
       "waiting for site {leader + 1}'s decision in attempt {stamp.attempt}"
     (_, :following(leader)) => "waiting for site {leader + 1}'s proposal in attempt {site.joined}"
-    (_, :collecting_votes(votes)) => "waiting for votes from {silent_sites(votes)}"
+    (_, :collecting_votes(votes)) => "waiting for votes from {site_words(numbers_in(votes, false))}"
     (_, :calling_roll(roll)) => {
-      heard = numbers_in(roll.present, true)
-      if heard.size < needed {
-        "waiting for a majority to answer its roll call (has {heard.size}, needs {needed})"
+      if shortfall(roll.present, run) is some(words) {
+        "waiting for a majority to answer its roll call {words}"
       } else if roll.favorite.id == site.id {
         "heard a majority, and will stand when it times out"
       } else if roll.favorite.rank.is_leading {
@@ -168,9 +172,8 @@ fn reason_words(site: Site) -> Text {
       }
     }
     (_, :standing(election)) => {
-      heard = numbers_in(election.backers, true)
-      if heard.size < needed {
-        "waiting to be elected for attempt {election.attempt} (has {heard.size}, needs {needed})"
+      if shortfall(election.backers, run) is some(words) {
+        "waiting to be elected for attempt {election.attempt} {words}"
       } else {
         "elected for attempt {election.attempt}, and waiting for any more reports"
       }
@@ -178,9 +181,25 @@ fn reason_words(site: Site) -> Text {
     (_, :proposing(proposal)) => {
       awaited =
         "acknowledgments of {proposal.stamp.direction.name} in attempt {proposal.stamp.attempt}"
-      "waiting for {awaited} (has {numbers_in(proposal.acknowledged, true).size}, needs {needed})"
+      words = shortfall(proposal.acknowledged, run) else panic("it should have decided")
+      "waiting for {awaited} {words}"
     }
   }
+}
+
+// What a tally has and needs, or none if it's a majority.
+fn shortfall(tally: Tally, run: Run) -> Text? {
+  heard = numbers_in(tally, true)
+  if is_majority(heard, run) { return none }
+  weights = run.given_weights else return "(has {heard.size}, needs {run.votes.size / 2 + 1})"
+  held = heard.sum(site => Int(weights[site - 1]))
+  needed = weights.sum(weight => Int(weight)) / 2 + 1
+  lacking = numbers_in(tally, false).filter(site => weights[site - 1] != 0)
+  "(has weight {held}, needs {needed}, lacks {site_words(lacking)})"
+}
+
+fn is_majority(sites: [Int], run: Run) -> Bool {
+  outweigh_the_rest(sites.map(site => Size(site - 1)), run.weights())
 }
 
 fn numbers_in(tally: Tally, has_answered: Bool) -> List<Int> {
@@ -188,13 +207,12 @@ fn numbers_in(tally: Tally, has_answered: Bool) -> List<Int> {
   numbers.filter(site => tally.answered[site - 1] == has_answered)
 }
 
-fn silent_sites(votes: Tally) -> Text {
-  silent = numbers_in(votes, false)
-  var words: Text = if silent.size == 1 { "site " } else { "sites " }
-  for site in silent {
-    if not silent.has(site - 1) {
-      words.add(if site == silent[0] { "{site}" } else { ",{site}" })
-    } else if not silent.has(site + 1) {
+fn site_words(sites: [Int]) -> Text {
+  var words: Text = if sites.size == 1 { "site " } else { "sites " }
+  for site in sites {
+    if not sites.has(site - 1) {
+      words.add(if site == sites[0] { "{site}" } else { ",{site}" })
+    } else if not sites.has(site + 1) {
       words.add("-{site}")
     }
   }
@@ -205,7 +223,8 @@ fn silent_sites(votes: Tally) -> Text {
 test "the printed rounds lead to the printed states, and bear out their reasons" (seed: u32)
     with scenarios {
   var rng = random.new(seed)
-  with_tool(() => for _ in 0..5 { expect_coherent(draw_run(edit rng)) })
+  is_weighted = each(false, true)
+  with_tool(() => for _ in 0..5 { expect_coherent(draw_run(edit rng, is_weighted)) })
 }
 
 // Few drawn runs split the sites during the voting, when some give up while others call the roll.
@@ -232,7 +251,8 @@ fn expect_coherent(run: Run) {
   var states: List<Text> = List.filled(run.votes.size, "not voted"), story = List<Said>()
   for phase in transcript.phases {
     for said in phase.rounds.flat_map(round => round.acts) {
-      expect_borne_out(said.words, story, run.votes.size)
+      expect_borne_out(said.words, story, run)
+      if said.words.starts_with("stood") { expect not is_observer(said.site, run) }
       story.push(said)
 
       // A site can't pass on the outcome until it has decided, and does nothing else afterward.
@@ -242,7 +262,10 @@ fn expect_coherent(run: Run) {
     }
 
     expect phase.sites.map(site => site.state) == states
-    for site in phase.sites { expect_borne_out(site.reason, story, run.votes.size) }
+    for id, site in phase.sites {
+      expect_borne_out(site.reason, story, run)
+      if site.reason.contains("will stand") { expect not is_observer(id + 1, run) }
+    }
   }
 
   for said in transcript.result {
@@ -261,27 +284,30 @@ fn state_after(act: Str) -> Text? {
 }
 
 // Whatever a line says that other sites have done, an earlier line has to show them doing.
-fn expect_borne_out(words: Str, story: [Said], site_count: Int) {
+fn expect_borne_out(words: Str, story: [Said], run: Run) {
   match words.words().list() {
     ["proposed", "commit", "in", "attempt", "1:", ..] =>
-      expect sites_that(story, "voted yes").size == site_count
+      expect sites_that(story, "voted yes").size == run.votes.size
     ["proposed", _, "in", "attempt", attempt, ..] => {
-      backers = story.count(said => said.words.contains("for attempt {attempt.trim_suffix(":")},"))
-      expect 2 * backers > site_count
+      backers = story.filter(said => said.words.contains("for attempt {attempt.trim_suffix(":")},"))
+      expect is_majority(backers.map(said => said.site), run)
     }
     [outcome, "a", "majority", "acknowledged", "attempt", attempt] => {
       direction = if outcome == "committed:" { "commit" } else { "abort" }
       stamped = sites_that(story, "entered tentative {direction} (attempt {attempt})")
-      expect 2 * stamped.size > site_count
+      expect is_majority(stamped.keys(), run)
     }
     [outcome, "told", "by", "site", teller] => expect sites_that(story, outcome).has(number(teller))
     ["backed", "site", candidate, "for", "attempt", attempt, ..] =>
       expect has_led(story, candidate, attempt.trim_suffix(","))
     ["waiting", "for", "site", leader, _, "in", "attempt", attempt] =>
       expect has_led(story, leader.trim_suffix("'s"), attempt)
+    ["waiting", "for", "site", awaited, "to", ..] => expect not is_observer(number(awaited), run)
     else => {}
   }
 }
+
+fn is_observer(site: Int, run: Run) -> Bool { run.weights().by_site[site - 1] == 0 }
 
 fn has_led(story: [Said], leader: Str, attempt: Str) -> Bool {
   if attempt == "1" { return leader == "1" }
