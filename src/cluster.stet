@@ -1,9 +1,9 @@
 // All the sites of one transaction, and the messages between them. The caller plays the network: it
 // may deliver a message late, out of order, twice or never.
-import ./messages { Direction, Message }
+import ./messages { Direction, Message, Stamp }
 import ./progress/polls { announces, is_responsive, takes_initiative }
 import ./safety/conduct { good_conduct_keeps_consistency, is_consistent, with_response }
-import ./safety/history { commit_needs_every_vote, is_carried, only_one_outcome }
+import ./safety/history { commit_needs_every_vote, is_carried, only_one_outcome, was_carried }
 import ./safety/steps
 import ./site { Proposal, Site, Vote, is_explained, is_open_change, vote_request }
 import ./tally { SiteId }
@@ -56,6 +56,27 @@ pub proof fn commit_has_a_majority(cluster: Cluster) {
   require cluster.has_decided(:commit)
   claim any proposal: Proposal {
     proposal.stamp.direction is :commit and is_carried(cluster.sent, cluster.weights, proposal)
+  }
+}
+
+// In either direction, half of the weight or less never carries a proposal.
+pub proof fn carrying_takes_a_majority(cluster: Cluster, id: SiteId) {
+  require id < cluster.sites.size
+  claim if cluster.sites[id].state is :decided(direction, :majority(attempt)) {
+    was_carried(cluster.sent, cluster.weights, Stamp { direction, attempt })
+  }
+}
+
+// An observer never stands for election, and no roll call ever nominates one.
+pub proof fn observers_never_stand(cluster: Cluster, observer: SiteId) {
+  require observer < cluster.sites.size, cluster.weights.by_site[observer] == 0
+  claim cluster.sites[observer].role is not :standing(_)
+  claim every message in cluster.sent {
+    message.from != observer or message.body is not :candidacy(_)
+  }
+
+  claim every site in cluster.sites {
+    if site.role is :calling_roll(roll) { roll.nominee() != observer }
   }
 }
 

@@ -183,8 +183,19 @@ pub spec fn Phase.are_together(self, a: Int, b: Int) -> Bool {
 
 // Whether a site's group holds more than half of the weight of all the sites, up or down.
 pub spec fn Phase.is_in_majority(self, weights: Weights, id: Int) -> Bool {
-  @is_running(id)
-    and 2 * weights.held_by(@group_of.map(group => group == @group_of[id])) > weights.total
+  opaque
+
+  claim if result { @is_running(id) }
+
+  @is_running(id) and 2 * weights.held_by(@peers_of(id)) > weights.total
+}
+
+// For each site, whether it's in this one's group.
+pub spec fn Phase.peers_of(self, id: Int) -> [Bool] {
+  claim result.size == @group_of.size
+  claim every peer in 0..@group_of.size { result[peer] == @are_together(id, peer) }
+
+  range_list(0, @group_of.size).map(peer => @are_together(id, peer))
 }
 
 spec fn Phase.spares_down_sites(self, before: [Site], after: [Site]) -> Bool {

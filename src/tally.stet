@@ -1,5 +1,5 @@
 // Counts and weighs the sites that have answered a question, each of them once.
-import ./weights { Weights }
+import ./weights { Weights, heavy_sets_overlap }
 
 // A site's position among the sites, from 0. People see it numbered from 1.
 pub type SiteId = Size
@@ -21,8 +21,10 @@ pub fn Tally.new(weights: Weights) -> Tally {
 pub fn Tally.add(edit self, site: SiteId) {
   require site < @answered.size
   claim @answered == (old @answered).with_item_at(site, true), @weights == old @weights
+  claim @weight == old @weight + if (old @answered)[site] { 0 } else { @weights.at(site) }
 
   if @answered[site] { return }
+  prove @weight + @weights.at(site) == @weights.held_by(@answered.with_item_at(site, true))
   @answered[site] = true
   @count += 1
   @weight += @weights.by_site[site]
@@ -44,6 +46,8 @@ pub fn Tally.is_everyone(self) -> Bool {
 pub proof fn majorities_overlap(a: Tally, b: Tally) {
   require a.weights == b.weights, a.is_majority(), b.is_majority()
   claim any site in 0..a.answered.size { a.answered[site] and b.answered[site] }
+
+  heavy_sets_overlap(a.weights, a.answered, b.answered)
 }
 
 test "a repeated answer counts once, and half isn't a majority" {

@@ -71,7 +71,7 @@ pub spec fn Scene.at(self, position: Int, next_site: Int) -> Scene {
 pub spec fn Scene.is_on_course(self) -> Bool {
   opaque
   @sites.size == @phase.group_of.size == @weights.site_count()
-    and (every id, site in @sites { site.id == id })
+    and (every id, site in @sites { site.id == id and site.weights == @weights })
     and if @timeouts > 0 {
       (@leader == nobody or @phase.is_running(@leader))
         and (@leader == nobody or is_decided(@sites[@leader]) or @is_leader_steadiest())
@@ -113,6 +113,7 @@ pub spec fn Scene.is_site_on_course(self, id: Int) -> Bool {
     and @phase.is_in_majority(@weights, id) == @phase.are_together(id, @leader)
     and if poll_of(@sites[id]) is some(poll) {
       poll.answers.weights == @weights
+        and poll.answers.answered.size == @sites.size
         and not (poll.question is :proposal(_) and poll.answers.is_majority())
         and is_timely(poll.question, id == @leader, @timeouts)
         and (if poll.favorite is some(favorite) and favorite != as_contender(@sites[id]) {
@@ -281,6 +282,16 @@ pub proof fn after_timeouts(scene: Scene, after: Cluster) {
     if scene.phase.is_running(id) { later.is_site_on_course(id) }
   } by {
     if scene.timeouts > 0 { polls_are_complete(scene, id) }
+    prove takes_initiative(scene.sites[id], after.sites[id])
+    prove later.phase.is_in_majority(later.weights, id)
+      == later.phase.are_together(id, later.leader)
+    if poll_of(after.sites[id]) is some(poll) {
+      prove poll.answers.weights == later.weights
+      prove poll.answers.answered.size == later.sites.size
+      prove not poll.answers.is_majority()
+      prove is_timely(poll.question, id == later.leader, later.timeouts)
+      prove every peer in 0..later.sites.size { later.is_peer_on_course(id, poll, peer) }
+    }
   }
 
   prove every message in after.in_flight { later.is_message_on_course(message) }

@@ -2,7 +2,7 @@
 import ../network { Phase }
 import ../site { Site }
 import ../tally { Tally }
-import ../weights { Weights }
+import ../weights { Weights, heavy_sets_overlap }
 
 // The leader of a partition that has no majority.
 pub const nobody = -1
@@ -34,9 +34,15 @@ pub spec fn steadiest(phase: Phase, weights: Weights, sites: [Site], end: Int) -
 }
 
 pub proof fn only_one_majority(phase: Phase, weights: Weights, leader: Int) {
-  require phase.is_in_majority(weights, leader)
+  require phase.is_in_majority(weights, leader), phase.group_of.size == weights.site_count()
   claim every id in 0..phase.group_of.size {
     phase.is_in_majority(weights, id) == phase.are_together(id, leader)
+  } by {
+    if phase.is_in_majority(weights, id) {
+      heavy_sets_overlap(weights, phase.peers_of(id), phase.peers_of(leader))
+    }
+
+    if phase.are_together(id, leader) { prove phase.peers_of(id) == phase.peers_of(leader) }
   }
 }
 
@@ -48,4 +54,6 @@ pub proof fn tally_of_group(phase: Phase, tally: Tally, id: Int) {
   }
 
   claim tally.is_majority() == phase.is_in_majority(tally.weights, id)
+
+  prove tally.answered == phase.peers_of(id)
 }

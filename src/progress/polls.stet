@@ -5,6 +5,7 @@
 import ../messages { Attempt, Body, Message, Rank }
 import ../site { Contender, Site }
 import ../tally { Tally }
+import ../weights { Weights }
 
 // Only a roll call has a `highest_attempt` and a `favorite`.
 pub spec data Poll {
@@ -106,6 +107,7 @@ pub spec fn lifetime(body: Body) -> Int {
 // All that progress needs of a site that receives a message.
 pub spec fn is_responsive(before: Site, message: Message, after: Site, response: Message?) -> Bool {
   after.id == before.id
+    and after.weights == before.weights
     and after.streak == before.streak
     and (if is_decided(before) { after == before })
     and (if is_collecting_votes(after) { is_collecting_votes(before) })
@@ -131,14 +133,14 @@ pub spec fn is_fit_response(site: Site, message: Message, response: Message?) ->
 pub spec fn keeps_polling(before: Site, message: Message, after: Site) -> Bool {
   earlier = poll_of(before) else return poll_of(after) is none
   if poll_of(after) is some(poll) {
-    counts(earlier, message, poll)
+    counts(before.weights, earlier, message, poll)
   } else {
     is_decided(after) or (bid_in(message.body) is not none and message.from != before.id)
   }
 }
 
 // A poll counts each answer and nothing else. A proposal that gets a majority is over.
-pub spec fn counts(before: Poll, message: Message, after: Poll) -> Bool {
+pub spec fn counts(weights: Weights, before: Poll, message: Message, after: Poll) -> Bool {
   if not is_answer(before.question, message.body) { return after == before }
   after.question == before.question
     and after.answers.weights == before.answers.weights
@@ -146,11 +148,7 @@ pub spec fn counts(before: Poll, message: Message, after: Poll) -> Bool {
     and message.from < before.answers.answered.size
     and after.answers.answered == before.answers.answered.with_item_at(message.from, true)
     and (if message.body is :present(joined, rank) and before.favorite is some(favorite) {
-      newcomer = Contender {
-        id: message.from,
-        weight: before.answers.weights.at(message.from),
-        rank,
-      }
+      newcomer = Contender { id: message.from, weight: weights.at(message.from), rank }
 
       after.highest_attempt == max(before.highest_attempt, joined)
         and after.favorite == if is_preferred(newcomer, favorite) { newcomer } else { favorite }
@@ -161,7 +159,10 @@ pub spec fn counts(before: Poll, message: Message, after: Poll) -> Bool {
 // A site that times out decides, or else starts its next poll.
 pub spec fn takes_initiative(before: Site, after: Site) -> Bool {
   if is_decided(before) { return after == before }
-  if after.id != before.id or after.joined != before.joined { return false }
+  if after.id != before.id or after.weights != before.weights or after.joined != before.joined {
+    return false
+  }
+
   poll = poll_of(after) else return is_decided(after) and after.streak == before.streak
   after.streak == next_streak(before)
     and (if poll.question is :roll_call { poll.favorite == as_contender(after) })

@@ -1,11 +1,11 @@
 // Ties each site's state to the messages that have been sent, so that following the rules keeps the
 // history lawful. Nothing here is compiled.
-import ../messages { Message }
+import ../messages { Message, Stamp }
 import ../site { Site, coordinator, first_attempt }
 import ../weights { Weights }
 import ./history {
   contradicts, has_said, is_justified, is_lawful, is_true_election, is_true_proposal, may_decide,
-  was_proposed,
+  was_carried, was_proposed,
 }
 
 // Whether all that a site believes is borne out by messages.
@@ -21,7 +21,10 @@ pub spec fn is_state_grounded(site: Site, sent: [Message]) -> Bool {
   match site.state {
     :not_voted | :voted_yes => true
     :tentative(stamp) => was_proposed(sent, stamp) and stamp.attempt <= site.joined
-    :decided(direction, _) => may_decide(sent, site.weights, direction)
+    :decided(direction, grounds) => may_decide(sent, site.weights, direction)
+      and if grounds is :majority(attempt) {
+        was_carried(sent, site.weights, Stamp { direction, attempt })
+      }
   }
 }
 
@@ -29,6 +32,8 @@ pub spec fn is_role_grounded(site: Site, sent: [Message]) -> Bool {
   match site.role {
     :idle | :following(_) => true
     :calling_roll(roll) => roll.present.weights == site.weights
+      and roll.favorite.weight == site.weights.at(roll.favorite.id)
+      and (roll.present.weight == 0 or roll.favorite.weight > 0)
     :collecting_votes(votes) => site.id == coordinator
       and votes.weights == site.weights
       and every voter in 0..site.weights.site_count() {

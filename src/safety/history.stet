@@ -38,6 +38,7 @@ pub spec fn is_true_election(
   election: Election,
 ) -> Bool {
   election.attempt > first_attempt
+    and weights.at(candidate) > 0
     and election.backers.weights == weights
     and is_from_before(sent, election.latest, election.attempt)
     and every site in 0..weights.site_count() {
@@ -89,6 +90,12 @@ pub spec fn is_carried(sent: [Message], weights: Weights, proposal: Proposal) ->
   is_true_proposal(sent, weights, proposal) and proposal.acknowledged.is_majority()
 }
 
+pub spec fn was_carried(sent: [Message], weights: Weights, stamp: Stamp) -> Bool {
+  any proposal: Proposal {
+    is_carried(sent, weights, proposal) and proposal.stamp == stamp
+  }
+}
+
 pub spec fn may_decide(sent: [Message], weights: Weights, direction: Direction) -> Bool {
   (direction is :abort and was_vetoed(sent)) or any proposal: Proposal {
     is_carried(sent, weights, proposal) and proposal.stamp.direction == direction
@@ -98,6 +105,7 @@ pub spec fn may_decide(sent: [Message], weights: Weights, direction: Direction) 
 // Whether other messages gave the sender the right to send this one.
 pub spec fn is_justified(sent: [Message], weights: Weights, message: Message) -> Bool {
   message.from < weights.site_count() and match message.body {
+    :candidacy(_) => weights.at(message.from) > 0
     :report(attempt, reported) => message.to is :only(_) and is_from_before(sent, reported, attempt)
     :proposal(stamp) => may_propose(sent, weights, message.from, stamp)
     :outcome(direction) => may_decide(sent, weights, direction)
