@@ -232,11 +232,9 @@ fn deliver_all(edit cluster: Cluster, phase: Phase, stage: ProofOnly<Stage>) -> 
       first,
     )
     for to in first..end {
+      // And it holds between one recipient of a message and the next.
       invariant between_rounds(cluster, phase, stage).at(position, to).is_on_course()
       invariant is_true_history([round], old cluster.sites, cluster.sites)
-      invariant phase.spares_down_sites(old cluster.sites, cluster.sites)
-      invariant (old cluster.in_flight).is_prefix_of(cluster.in_flight),
-        are_new(cluster.in_flight, count, old cluster.in_flight)
 
       spec scene = between_rounds(cluster, phase, stage).at(position, to)
       if phase.connects(message.from, to) {

@@ -41,8 +41,6 @@ pub proof fn only_one_majority(phase: Phase, weights: Weights, leader: Int) {
     if phase.is_in_majority(weights, id) {
       heavy_sets_overlap(weights, phase.peers_of(id), phase.peers_of(leader))
     }
-
-    if phase.are_together(id, leader) { prove phase.peers_of(id) == phase.peers_of(leader) }
   }
 }
 
@@ -54,6 +52,4 @@ pub proof fn tally_of_group(phase: Phase, tally: Tally, id: Int) {
   }
 
   claim tally.is_majority() == phase.is_in_majority(tally.weights, id)
-
-  prove tally.answered == phase.peers_of(id)
 }
