@@ -12,6 +12,13 @@ for _ in $(seq 1000); do votes=$votes,yes; done
 "$PROGRAM" "$votes" all:3 2-1001:8 3-1001:7 1-500/501-1001 > out
 expect_line 'Result: sites 501-1001 committed; sites 1-500 undecided.'
 
+# Of 1,001 sites, every other one is an observer, and the last outweighs the rest.
+weights=
+for _ in $(seq 500); do weights=${weights}0,1999,; done
+"$PROGRAM" --weights "${weights}1000000" "$votes" all:3 2-1001:8 1-1000/1001 > out
+expect_line 'Result: site 1001 committed; sites 1-1000 undecided.'
+grep -qF '(has weight 999500, needs 999751, lacks site 1001)' out
+
 # Ten thousand stand-ins each crash just before they can decide.
 phases=$(for _ in $(seq 5000); do echo none 1,2:8 none 2,3:8; done)
 "$PROGRAM" --quiet yes,yes,yes all:3 $phases none all > out
