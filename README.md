@@ -7,7 +7,7 @@ what happens in each round, and after each partition, each site's state and what
 ## Running it
 
     stet build    # writes tmp/main
-    tmp/main [--quiet] VOTES [PHASE...]
+    tmp/main [--quiet] [--weights WEIGHTS] VOTES [PHASE...]
 
 `VOTES` has a `yes` or a `no` for each site, as in `yes,yes,no`. Site 1 coordinates.
 
@@ -56,9 +56,36 @@ More to try:
     tmp/main yes,yes,yes,yes all:3 1,2/3,4 all  # two halves wait until they meet again
     tmp/main yes,no,yes 1,3/2 all               # a vote never arrives, so they abort
 
+### Weights and observers
+
+`--weights 2,1,1,0` gives each site a whole number from 0 to 1000000, in the order of the votes. At
+least one has to be above 0, and without the option each is 1. A *majority* is any set of sites that
+holds more than half of the total weight, counting sites that are down, so one site may be a majority
+alone. Voting isn't weighted: a commit still needs a yes from every site.
+
+A site of weight 0 is an *observer*. It never stands for election, and no site waits for it to. In all
+else it acts as any site does, and site 1 coordinates even if it's one.
+
+With the option, a waiting site gives the weight of the answers that it has counted, the least weight
+that's a majority, and every site whose answer it lacks, observers aside. Here one of two data centres
+is weighted to carry on:
+
+    $ tmp/main --quiet --weights 2,1,1,1 yes,yes,yes,yes all:3 1,2/3,4
+    Votes: yes, yes, yes, yes. Weights: 2, 1, 1, 1. Site 1 coordinates, and a majority is weight 3 of 5.
+    ...
+    Phase 2: sites 1-2 together; sites 3-4 together
+      site 1  committed                     a majority acknowledged attempt 1
+      site 2  committed                     told by site 1
+      site 3  tentative commit (attempt 1)  waiting for a majority to answer its roll call (has weight 2, needs 3, lacks sites 1-2)
+      site 4  tentative commit (attempt 1)  waiting for a majority to answer its roll call (has weight 2, needs 3, lacks sites 1-2)
+
+    Result: sites 1-2 committed; sites 3-4 undecided.
+
+### Exit codes and size
+
 It exits with 0 whatever the sites decide, with 1 if its output can't be written, and with 2 for a
 mistake in the arguments. Time and memory grow with the square of the number of sites: a recovery
-among 1,000 takes under a second and about 50 MB, and among 5,000 about 1 GB.
+among 1,000 takes under a second and about 50 MB, with or without weights, and among 5,000 about 1 GB.
 
 ## The protocol
 
@@ -67,9 +94,10 @@ among 1,000 takes under a second and about 50 MB, and among 5,000 about 1 GB.
    acknowledges it. Once a majority has, the leader decides and tells everyone.
 3. A site that times out calls the roll. A site that has decided answers with the outcome. If a
    majority answers, and none of them is already standing or proposing, the one with the longest
-   *streak* stands for a new, higher attempt. On a tie, the lowest-numbered does. A site's streak is
-   how many times in a row a majority has answered it since it last crashed, so a site that comes and
-   goes falls behind those that stay connected.
+   *streak* stands for a new, higher attempt. On a tie, the heaviest does, and then the
+   lowest-numbered. Observers are left out of this choice. A site's streak is how many times in a row
+   a majority has answered it since it last crashed, so a site that comes and goes falls behind those
+   that stay connected.
 4. Each site backs one candidate for an attempt, reports its stamp, and from then on ignores earlier
    attempts. A candidate with a majority is the stand-in. It proposes the direction of the latest
    stamp reported, or abort if there's none, and step 2 follows.
@@ -78,18 +106,20 @@ These rules are in src/site.stet, and the simulated network is in src/network.st
 
 ## What's proved and what's tested
 
-**Proved,** for any number of sites and any sequence of crashes, timeouts and lost, late, reordered or
-repeated messages. The claims are in src/cluster.stet and src/site.stet, and the argument is in
-src/safety/.
+**Proved,** for any number of sites, any weights, and any sequence of crashes, timeouts and lost, late,
+reordered or repeated messages. The claims are in src/cluster.stet and src/site.stet, and the argument
+is in src/safety/. That a majority means more than half of the weight is claimed in src/tally.stet.
 - No two sites reach opposite decisions, and no site takes one back.
-- No site commits if any site's vote is no.
+- No site commits if any site's vote is no, even an observer's.
 - No site commits until a majority has been in tentative commit in the same attempt.
+- No leader counts its proposal as carried, in either direction, until a majority has acknowledged it.
 - A stand-in proposes only with a majority's backing, and follows the highest-numbered attempt in the
   reports that reached it while it stood.
+- An observer never stands for election, and no roll call nominates one.
 
 **Proved of the simulated network,** where timers are shared and slower than messages, for any number
-of sites and whatever phases came before. The claims are in src/network.stet, and the argument for the
-first two is in src/progress/.
+of sites, any weights and whatever phases came before. The claims are in src/network.stet, and the
+argument for the first two is in src/progress/.
 - Every phase ends within 37 rounds, or within N if it has `:N`. It can't panic, unless an attempt
   number or a streak passes 2^63, or a round loses over 2^56 messages. It can still run out of memory.
 - Unless a phase uses up its `:N`, every site in a group that's a majority has decided by its end.
@@ -101,7 +131,7 @@ first two is in src/progress/.
 - The record of a phase's rounds shows each site whose state changed entering its new state, and
   shows no decision that wasn't made. This stops at the record, before it's put into words.
 
-**Only tested:**
+**Only tested,** with drawn weights and without weights wherever the runs are random:
 - All that's printed. On random command lines of up to seven sites, the output is read back, and each
   heading, round, state, reason and the `Result:` line is compared with what the sites did in a plain
   version of the network. Another test checks that the printed rounds lead to the printed states.
@@ -109,10 +139,12 @@ first two is in src/progress/.
   are lost. It's compared with that plain version on random runs.
 - A transaction with no failures commits if every vote is yes. No proof says that anything commits.
 - A site that's left waiting at the end of a phase with no `:N` is really stuck. This is checked for
-  all 15 partitions, from the states that three sites reach in three attempts, and on random runs of
-  up to seven sites. Where states differ only in their streaks, one of them is tried.
+  all 15 partitions, from the states that three sites reach in three attempts (two attempts, for
+  six choices of weights), and on random runs of up to seven sites. Where states differ only in their
+  streaks, one of them is tried.
 - A majority that stays connected decides even while other sites keep joining it, leaving and
-  crashing. Every such sequence is tried for one other site, from random states, and for two sites
-  of five, from one state. Random repeating sequences are tried on up to seven sites.
+  crashing. Every such sequence is tried for one other site, from random states, and for two other
+  sites, from one state each of five equal sites and three weighted clusters. Random repeating
+  sequences are tried on up to seven sites.
 - A majority also decides when sites time out one at a time.
-- Reading the arguments.
+- Reading the arguments, including the weights.
