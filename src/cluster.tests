@@ -18,9 +18,12 @@ fn Cluster.drain(edit self, reached: [SiteId]) {
 test "with no failures, the transaction commits exactly when every vote is yes" (
   first: Vote,
   others: List<Vote>,
+  seed: u32,
 ) {
+  var rng = random.new(seed)
   votes = [first] + others
-  var cluster = Cluster(votes, Weights.equal(votes.size))
+  weights = each(Weights.equal(votes.size), Weights(draw_weights(edit rng, votes.size)))
+  var cluster = Cluster(votes, weights)
   cluster.drain(cluster.ids())
   for site in cluster.sites {
     expect site.decision() == if votes.has(:no) { :abort } else { :commit }
