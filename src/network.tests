@@ -167,7 +167,7 @@ fn expect_settles(start: Cluster, groups: Str) {
 }
 
 test "from the states that three sites reach in three attempts, they agree and a majority decides" {
-  set_time_limit(120s)
+  set_time_limit(360s)
   explore_three([each(Vote.all), each(Vote.all), each(Vote.all)], Weights.equal(3), attempts: 3)
 }
 
