@@ -1,17 +1,23 @@
 # Notes
 
 ## Open questions about the spec
-None.
+- **Should `--prefer-commit` commit when a backer hasn't voted?** A site that missed the request to
+  vote can still back a candidate, and it reports no tentative state. The ticket's two conditions are
+  then met, but a commit would break rules 1 and 2 below: that site's vote may be no, and even if
+  it's yes, the site aborts as soon as it times out. So on just these runs the stand-in proposes
+  abort, in the usual words. To see one, run
+  `--prefer-commit yes,yes,no 1,2:1 none 1,2:4 all:2 1,2/3`, and again with `yes,yes,yes`. Saving the
+  second would need a change to the protocol, such as asking for the missing vote with the candidacy.
 
 ## Rules that must always hold
 A majority is any set of sites that holds more than half of the total weight, counting the weight of
-sites that are down. These rules hold whatever the weights.
+sites that are down. These rules hold whatever the weights, with or without `--prefer-commit`.
 
 1. No two sites ever reach opposite final decisions.
 2. One no vote, even an observer's, rules out a commit.
 3. A site never takes back a final decision.
 4. A stand-in acts only once a majority has elected it, and follows the highest-numbered attempt
-   that it hears about, even from an observer.
+   that it hears about, even from an observer, and even if every site backed it.
 5. Nothing commits until a majority has been in tentative commit in the same attempt. Half of the
    weight or less never carries a proposal, in either direction.
 6. A majority that stays connected, with messages arriving, reaches a decision, however few its sites
@@ -29,7 +35,10 @@ sites that are down. These rules hold whatever the weights.
   coordinator that times out waiting for votes aborts, and a site that's told the outcome adopts it.
 - The coordinator is site 1, even if it's an observer. It votes, and its weight counts as any site's.
 - Voting isn't weighted: the coordinator needs a yes from every site.
-- A stand-in that hears of no attempt proposes abort, even if it reaches every site and all voted yes.
+- A stand-in that hears of no attempt proposes abort. The one exception is with `--prefer-commit`: it
+  proposes commit if it has every site's report for this attempt, its own and any observer's
+  included, and each of those sites had voted yes. It waits no longer for a missing report.
+- A report tells the candidate whether its sender has voted, but the line for backing doesn't show it.
 - There's no limit on the number of sites, and 1,000 is as many as are needed.
 - Observers aside, a site that's standing or proposing is left to finish. Otherwise the longest streak
   stands, then the heaviest site, then the lowest-numbered.
