@@ -21,6 +21,13 @@ pub spec fn is_as_late(stamp: Stamp?, other: Stamp?) -> Bool {
   stamp is some(later) and later.attempt >= earlier.attempt
 }
 
+// What an undecided site tells a candidate about itself. It can back one before it has voted.
+pub type Report = not_voted | voted_yes | tentative(Stamp)
+
+pub fn Report.stamp(self) -> Stamp? {
+  if self is :tentative(stamp) { stamp } else { none }
+}
+
 pub type Body =
   | vote_request
   | yes_vote
@@ -28,7 +35,7 @@ pub type Body =
   | roll_call
   | present(Attempt, Rank)  // The latest attempt that the sender has joined, and its rank.
   | candidacy(Attempt)
-  | report(Attempt, Stamp?)  // A vote for the candidate, with the sender's tentative state.
+  | report(Attempt, Report)  // The sender backs the candidate for this attempt.
   | proposal(Stamp)
   | acknowledgment(Attempt)
   | outcome(Direction)

@@ -313,7 +313,8 @@ fn act_behind(site: Site, sent: Message) -> Act {
     (:roll_call, _, _, _) => :called_roll
     (:present(_, _), _, _, _) => :answered_roll
     (:candidacy(attempt), _, _, _) => :stood(attempt)
-    (:report(attempt, stamp), :only(candidate), _, _) => :backed(candidate, attempt, stamp)
+    (:report(attempt, report), :only(candidate), _, _) =>
+      :backed(candidate, attempt, report.stamp())
     (:proposal(stamp), _, :proposing(proposal), _) => :proposed(stamp, proposal.basis)
     (:acknowledgment(_), _, _, :tentative(stamp)) => :stamped(stamp)
     (:outcome(_), _, _, _) => :repeated_outcome

@@ -5,7 +5,7 @@
 // that. A site that times out calls the roll. If a majority answers, the one with the longest
 // streak stands for a new attempt, collects reports until it times out again, and goes on as the
 // coordinator would. An observer never stands, but does all else that a site does.
-import ./messages { Attempt, Body, Direction, Message, Rank, Stamp, Streak, is_as_late }
+import ./messages { Attempt, Body, Direction, Message, Rank, Report, Stamp, Streak, is_as_late }
 import ./progress/polls { announces, is_responsive, takes_initiative }
 import ./tally { SiteId, Tally }
 import ./weights { Weight, Weights }
@@ -35,7 +35,8 @@ pub data Contender { id: SiteId, weight: Weight, rank: Rank }
 pub data RollCall { present: Tally, highest_attempt: Attempt, favorite: Contender }
 
 // `latest` is the stamp with the highest attempt that any of the backers reported.
-pub data Election { attempt: Attempt, backers: Tally, latest: Stamp? }
+// `has_nonvoter` is whether any of them reported that it hadn't voted.
+pub data Election { attempt: Attempt, backers: Tally, latest: Stamp?, has_nonvoter: Bool }
 
 // `basis` is the reported stamp that the proposal follows.
 pub data Proposal { stamp: Stamp, basis: Stamp?, acknowledged: Tally }
@@ -110,6 +111,15 @@ pub fn Site.receive(edit self, message: Message) -> Message? {
     message.body is :proposal(stamp) and stamp.attempt == attempt and @state == :tentative(stamp)
   }
 
+  // A site reports the state that it's in.
+  claim if result?.body is some(:report(_, reported)) {
+    match reported {
+      :not_voted => @state is :not_voted
+      :voted_yes => @state is :voted_yes
+      :tentative(stamp) => @state == :tentative(stamp)
+    }
+  }
+
   // A candidate takes in every report for its attempt, and nothing else changes what it has heard.
   claim if old @role is :standing(election) and old @state is not :decided(_, _) {
     if message.body is :report(attempt, reported) and attempt == election.attempt {
@@ -138,8 +148,8 @@ pub fn Site.receive(edit self, message: Message) -> Message? {
       none
     }
     :candidacy(attempt) => @back(message.from, attempt)
-    :report(attempt, stamp) => {
-      @count_report(message.from, attempt, stamp)
+    :report(attempt, reported) => {
+      @count_report(message.from, attempt, reported)
       none
     }
     :proposal(stamp) => @accept(message.from, stamp)
@@ -148,13 +158,16 @@ pub fn Site.receive(edit self, message: Message) -> Message? {
   }
 }
 
-// Whether `after` has one more backer, and the latest of the stamps that have been reported.
-spec fn takes_in(before: Election, from: SiteId, reported: Stamp?, after: Election) -> Bool {
+// Whether `after` has one more backer, and the latest of the stamps that have been reported, and
+// knows whether any backer hadn't voted.
+spec fn takes_in(before: Election, from: SiteId, reported: Report, after: Election) -> Bool {
+  stamp: Stamp? = if reported is :tentative(held) { held } else { none }
   after.attempt == before.attempt
     and after.backers.answered == before.backers.answered.with_item_at(from, true)
-    and (after.latest == before.latest or after.latest == reported)
+    and (after.latest == before.latest or after.latest == stamp)
     and is_as_late(after.latest, before.latest)
-    and is_as_late(after.latest, reported)
+    and is_as_late(after.latest, stamp)
+    and after.has_nonvoter == (before.has_nonvoter or reported is :not_voted)
 }
 
 // The site has heard nothing for a while. A timeout that comes too soon can only delay the
@@ -166,7 +179,7 @@ pub fn Site.time_out(edit self) -> Message? {
 
   // An election starts with no backers, and nothing heard.
   claim if @role is :standing(election) and @state is not :decided(_, _) {
-    election.backers.count == 0 and election.latest is none
+    election.backers.count == 0 and election.latest is none and not election.has_nonvoter
   }
 
   // A stand-in needs a majority, and follows the latest stamp that it has heard of.
@@ -272,7 +285,8 @@ pub fn attempt_after(attempt: Attempt) -> Attempt { attempt + 1 }
 
 fn Site.stand(edit self, attempt: Attempt) -> Message {
   @last_stood = attempt
-  @role = :standing(Election { attempt, backers: Tally(@weights), latest: none })
+  @role =
+    :standing(Election { attempt, backers: Tally(@weights), latest: none, has_nonvoter: false })
   @broadcast(:candidacy(attempt))
 }
 
@@ -280,7 +294,12 @@ fn Site.stand(edit self, attempt: Attempt) -> Message {
 fn Site.back(edit self, candidate: SiteId, attempt: Attempt) -> Message? {
   if attempt <= @joined { return none }
   @join(candidate, attempt)
-  @reply(candidate, :report(attempt, @stamp()))
+  @reply(candidate, :report(attempt, @report()))
+}
+
+fn Site.report(self) -> Report {
+  if @state is :tentative(stamp) { return :tentative(stamp) }
+  if @state is :voted_yes { :voted_yes } else { :not_voted }
 }
 
 fn Site.join(edit self, leader: SiteId, attempt: Attempt) {
@@ -288,11 +307,12 @@ fn Site.join(edit self, leader: SiteId, attempt: Attempt) {
   if leader != @id { @role = :following(leader) }
 }
 
-fn Site.count_report(edit self, from: SiteId, attempt: Attempt, reported: Stamp?) {
+fn Site.count_report(edit self, from: SiteId, attempt: Attempt, reported: Report) {
   :standing(election) = edit @role else return
   if attempt != election.attempt { return }
   election.backers.add(from)
-  election.latest = later_of(election.latest, reported)
+  election.latest = later_of(election.latest, reported.stamp())
+  if reported is :not_voted { election.has_nonvoter = true }
 }
 
 fn later_of(known: Stamp?, reported: Stamp?) -> Stamp? {

@@ -34,7 +34,7 @@ test "a stand-in follows the highest attempt, in whatever order it hears, even w
       Stamp { direction: other, attempt: 6 }
     }
 
-    expect site.hear(from, :report(8, stamp)) is none
+    expect site.hear(from, :report(8, :tentative(stamp))) is none
   }
 
   expect site.time_out()?.body == :proposal(Stamp { direction, attempt: 8 })
@@ -43,12 +43,12 @@ test "a stand-in follows the highest attempt, in whatever order it hears, even w
 test "a stand-in proposes abort if nobody reports an attempt, and ignores stale or repeated reports" {
   var site = candidate()
   for (from, attempt) in [(1, 8), (2, 8), (2, 8), (3, 7)] {
-    expect site.hear(from, :report(attempt, none)) is none
+    expect site.hear(from, :report(attempt, :voted_yes)) is none
   }
 
   var unelected = copy site
   expect unelected.time_out()?.body == :roll_call
-  expect site.hear(4, :report(8, none)) is none
+  expect site.hear(4, :report(8, :voted_yes)) is none
   expect site.time_out()?.body == :proposal(Stamp { direction: :abort, attempt: 8 })
 }
 
@@ -116,7 +116,7 @@ test "a streak ends with a crash, or with a question that no majority answers" {
 
 test "a site that has backed a candidate ignores rivals and earlier attempts, even after a crash" {
   var site = calling_site()
-  expect site.hear(2, :candidacy(3)) == :report(3, none)
+  expect site.hear(2, :candidacy(3)) == :report(3, :voted_yes)
   site.crash()
   expect site.hear(3, :candidacy(3)) is none
   expect site.hear(0, :proposal(Stamp { direction: :commit, attempt: 1 })) is none
@@ -127,4 +127,18 @@ test "a site that times out before voting aborts, and never votes yes afterward"
   var site = Site(1, Weights.equal(3), :yes)
   expect site.time_out()?.body == :veto
   expect site.hear(coordinator, :vote_request) == :outcome(:abort)
+}
+
+test "a backer reports whether it has voted, and not how it would" {
+  var site = Site(1, Weights.equal(3), each(Vote.all))
+  expect site.hear(2, :candidacy(2)) == :report(2, :not_voted)
+  expect calling_site().hear(2, :candidacy(2)) == :report(2, :voted_yes)
+}
+
+test "a candidate remembers a backer that hadn't voted, but not one from another attempt" {
+  attempt = each(7, 8)
+  var site = candidate()
+  _ = site.hear(3, :report(attempt, :not_voted))
+  _ = site.hear(4, :report(8, :voted_yes))
+  expect site.role is :standing(election) and election.has_nonvoter == (attempt == 8)
 }

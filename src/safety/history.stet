@@ -27,7 +27,7 @@ pub spec fn is_backing(message: Message, candidate: SiteId, election: Election) 
   message.to == :only(candidate)
     and message.body is :report(attempt, reported)
     and attempt == election.attempt
-    and is_as_late(election.latest, reported)
+    and is_as_late(election.latest, reported.stamp())
 }
 
 // Whether a candidate's record of an election matches what was sent.
@@ -106,7 +106,8 @@ pub spec fn may_decide(sent: [Message], weights: Weights, direction: Direction) 
 pub spec fn is_justified(sent: [Message], weights: Weights, message: Message) -> Bool {
   message.from < weights.site_count() and match message.body {
     :candidacy(_) => weights.at(message.from) > 0
-    :report(attempt, reported) => message.to is :only(_) and is_from_before(sent, reported, attempt)
+    :report(attempt, reported) =>
+      message.to is :only(_) and is_from_before(sent, reported.stamp(), attempt)
     :proposal(stamp) => may_propose(sent, weights, message.from, stamp)
     :outcome(direction) => may_decide(sent, weights, direction)
     else => true
@@ -118,7 +119,7 @@ pub spec fn contradicts(a: Message, b: Message) -> Bool {
   a.from == b.from and match (a.body, b.body) {
     (:report(attempt, _), :report(other, _)) => attempt == other and a.to != b.to
     (:report(attempt, reported), :acknowledgment(earlier)) =>
-      earlier < attempt and not (reported is some(stamp) and stamp.attempt >= earlier)
+      earlier < attempt and not (reported is :tentative(stamp) and stamp.attempt >= earlier)
     (:proposal(stamp), :proposal(other)) => stamp.attempt == other.attempt and stamp != other
     (:veto, :yes_vote) => a.from != coordinator
     (:veto, :proposal(stamp)) => stamp.attempt == first_attempt
