@@ -5,7 +5,7 @@ import ./progress/polls { announces, is_responsive, takes_initiative }
 import ./safety/conduct { good_conduct_keeps_consistency, is_consistent, with_response }
 import ./safety/history { commit_needs_every_vote, is_carried, only_one_outcome, was_carried }
 import ./safety/steps
-import ./site { Proposal, Site, Vote, is_explained, is_open_change, vote_request }
+import ./site { Policy, Proposal, Site, Vote, is_explained, is_open_change, vote_request }
 import ./tally { SiteId }
 import ./weights { Weights }
 
@@ -26,12 +26,13 @@ pub type Cluster {
     if site.role is :calling_roll(roll) { roll.present.weights == @weights }
   }
 
-  // No event changes a vote or a weight, or takes back a decision.
+  // No event changes a vote, a weight or a policy, or takes back a decision.
   claim every method {
     @weights == old @weights
       and @sites.size == (old @sites).size
       and every id, before in old @sites {
         @sites[id].vote == before.vote
+          and @sites[id].policy == before.policy
           and (before.state is not :decided(_, _) or @sites[id].state == before.state)
       }
   }
@@ -86,13 +87,14 @@ spec fn Cluster.has_decided(self, direction: Direction) -> Bool {
   }
 }
 
-pub fn Cluster.new(votes: [Vote], weights: Weights) -> Cluster {
+pub fn Cluster.new(votes: [Vote], weights: Weights, policy: Policy = :prefer_abort) -> Cluster {
   require votes.size == weights.site_count()
   claim result.weights == weights
   claim result.sites.size == votes.size
     and every id, vote in votes { result.sites[id].vote == vote }
+  claim every site in result.sites { site.policy == policy }
 
-  sites = List.filled_by(votes.size, id => Site(id, weights, votes[id]))
+  sites = List.filled_by(votes.size, id => Site(id, weights, votes[id], policy))
   Cluster { sites, weights, in_flight: [vote_request()], sent: proof_only([vote_request()]) }
 }
 

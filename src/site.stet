@@ -15,6 +15,9 @@ pub const first_attempt: Attempt = 1
 
 pub type Vote = yes | no
 
+// What a stand-in proposes if every site has backed it, having voted yes and heard of no attempt.
+pub type Policy = prefer_abort | prefer_commit
+
 // Why a site decided as it did.
 pub type Grounds = voted_no | timed_out | majority(Attempt) | told_by(SiteId)
 
@@ -45,6 +48,7 @@ pub data Proposal { stamp: Stamp, basis: Stamp?, acknowledged: Tally }
 pub data Site {
   id: SiteId,
   weights: Weights,
+  policy: Policy,
   vote: Vote,
   state: State,
   joined: Attempt = first_attempt,      // The site takes no part in attempts before this one.
@@ -53,14 +57,14 @@ pub data Site {
   streak: Streak = 0,
 }
 
-pub fn Site.new(id: SiteId, weights: Weights, vote: Vote) -> Site {
+pub fn Site.new(id: SiteId, weights: Weights, vote: Vote, policy: Policy = :prefer_abort) -> Site {
   role: Role = if id == coordinator {
     :collecting_votes(Tally(weights))
   } else {
     :following(coordinator)
   }
 
-  Site { id, weights, vote, state: :not_voted, role }
+  Site { id, weights, policy, vote, state: :not_voted, role }
 }
 
 // The message that starts the transaction.
@@ -182,12 +186,20 @@ pub fn Site.time_out(edit self) -> Message? {
     election.backers.count == 0 and election.latest is none and not election.has_nonvoter
   }
 
-  // A stand-in needs a majority, and follows the latest stamp that it has heard of.
+  // A stand-in needs a majority, and follows the latest stamp that it has heard of. With none, it
+  // proposes commit exactly if it prefers to, and every site has backed it after voting yes.
   claim if result?.body is some(:proposal(stamp)) {
     old @role is :standing(election)
       and election.backers.is_majority()
       and stamp.attempt == election.attempt
-      and stamp.direction == if election.latest is some(latest) { latest.direction } else { :abort }
+      and if election.latest is some(latest) {
+        stamp.direction == latest.direction
+      } else {
+        (stamp.direction is :commit)
+          == (old @policy is :prefer_commit
+            and (every has_backed in election.backers.answered { has_backed })
+            and not election.has_nonvoter)
+      }
   }
 
   if @state is :decided(_, _) { return none }
@@ -204,15 +216,22 @@ pub fn Site.time_out(edit self) -> Message? {
   }
 
   // A stand-in doesn't act on the first majority to report, since a slower site may know of a later
-  // attempt. If none of them has a stamp, nobody has committed, and another site may have voted no.
+  // attempt.
   if @role is :standing(election) and election.backers.is_majority() {
-    direction = election.latest?.direction else :abort
+    direction = election.latest?.direction else @fresh_direction(election)
     return @propose(Stamp { direction, attempt: election.attempt }, basis: election.latest)
   }
 
   favorite = @contender(@id, Rank { is_leading: false, streak: @streak })
   @role = :calling_roll(RollCall { present: Tally(@weights), highest_attempt: @joined, favorite })
   @broadcast(:roll_call)
+}
+
+// What to propose if no backer has a stamp, and so nobody has committed. A site that's missing may
+// have aborted. One that hadn't voted may yet vote no, and aborts if it times out first.
+fn Site.fresh_direction(self, election: Election) -> Direction {
+  is_unanimous = election.backers.is_everyone() and not election.has_nonvoter
+  if @policy is :prefer_commit and is_unanimous { :commit } else { :abort }
 }
 
 pub fn Site.crash(edit self) {

@@ -7,16 +7,16 @@ fn present(joined: Attempt, streak: Streak = 0, is_leading: Bool = false) -> Bod
 }
 
 // Site 1 of five, which has voted yes and then timed out.
-fn calling_site(weights: [Weight] = [1, 1, 1, 1, 1]) -> Site {
-  var site = Site(1, Weights(weights), :yes)
+fn calling_site(weights: [Weight] = [1, 1, 1, 1, 1], policy: Policy = :prefer_abort) -> Site {
+  var site = Site(1, Weights(weights), :yes, policy)
   _ = site.hear(coordinator, :vote_request)
   _ = site.time_out()
   site
 }
 
 // The same site, standing for attempt 8.
-fn candidate() -> Site {
-  var site = calling_site()
+fn candidate(weights: [Weight] = [1, 1, 1, 1, 1], policy: Policy = :prefer_abort) -> Site {
+  var site = calling_site(weights, policy)
   for (from, joined) in [(1, 1), (2, 7), (3, 4)] { _ = site.hear(from, present(joined)) }
   _ = site.time_out()
   site
@@ -141,4 +141,32 @@ test "a candidate remembers a backer that hadn't voted, but not one from another
   _ = site.hear(3, :report(attempt, :not_voted))
   _ = site.hear(4, :report(8, :voted_yes))
   expect site.role is :standing(election) and election.has_nonvoter == (attempt == 8)
+}
+
+// What the candidate proposes if this is all that it hears from `odd_one`, and the other four
+// report that they voted yes. Sites 0 and 4 are observers.
+fn proposal_given(policy: Policy, odd_one: SiteId, answer: Body) -> Direction {
+  var site = candidate([0, 1, 1, 1, 0], policy)
+  for from in 0..5 {
+    expect site.hear(from, if from == odd_one { answer } else { :report(8, :voted_yes) }) is none
+  }
+
+  some(:proposal(stamp)) = site.time_out()?.body else panic("it didn't propose")
+  stamp.direction
+}
+
+test "backed by every site after its yes, a stand-in proposes what it prefers" {
+  expect proposal_given(:prefer_commit, 0, :report(8, :voted_yes)) == :commit
+  expect proposal_given(:prefer_abort, 0, :report(8, :voted_yes)) == :abort
+}
+
+test "one that prefers commit still follows an attempt that it hears of" {
+  stamp = Stamp { direction: each(Direction.all), attempt: 7 }
+  expect proposal_given(:prefer_commit, each(0..5), :report(8, :tentative(stamp)))
+    == stamp.direction
+}
+
+test "it proposes abort if any site's report is missing or stale, or comes before that site's vote" {
+  answer = each(present(1), Body.report(7, :voted_yes), Body.report(8, :not_voted))
+  expect proposal_given(:prefer_commit, each(0..5), answer) == :abort
 }

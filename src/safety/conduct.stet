@@ -89,6 +89,7 @@ pub spec fn is_good_conduct(
 ) -> Bool {
   after.id == before.id
     and after.weights == before.weights
+    and after.policy == before.policy
     and after.vote == before.vote
     and is_grounded(after, with_response(sent, response))
     and (every earlier in sent { remembers(after, earlier) })
