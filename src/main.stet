@@ -1,4 +1,4 @@
-// finish [--weights WEIGHTS] VOTES PHASE...
+// finish [--prefer-commit] [--weights WEIGHTS] VOTES PHASE...
 //
 // Runs one transaction through a sequence of network partitions, and prints what becomes of it.
 import cli
@@ -8,7 +8,7 @@ import ./cluster { Cluster }
 import ./network { Phase, run_phase }
 import ./report { Wording }
 import ./scenario
-import ./site { Vote }
+import ./site { Policy, Vote }
 import ./weights { Weights }
 
 // Simulates a quorum-based three-phase commit through a sequence of network partitions.
@@ -22,6 +22,9 @@ data Options {
   // a weight from 0 to 1000000 for each site, as in 2,1,1,0. A majority holds more than half of the
   // total. A site of weight 0 is an observer, and never stands for election. By default each is 1
   weights: cli.AnyText?,
+  // have a stand-in propose commit instead of abort if every site has voted yes and backed it, and
+  // none of them reported a tentative state
+  prefer_commit: Bool,
   // leave out what happens in each round
   quiet: Bool,
 }
@@ -33,11 +36,12 @@ Options is cli.Cli {
 fn simulate_transaction(
   votes: [Vote],
   weights: Weights,
+  policy: Policy,
   phases: [Phase],
   wording: Wording,
   is_quiet: Bool,
 ) {
-  var cluster = Cluster(votes, weights)
+  var cluster = Cluster(votes, weights, policy)
   io.write_stdout(report.introduction(cluster.sites, weights, wording))
   for index, phase in phases {
     io.write_stdout(report.heading(index + 1, phase))
@@ -73,8 +77,9 @@ fn main() -> u8 {
     phases.push(phase)
   }
 
+  policy: Policy = if options.prefer_commit { :prefer_commit } else { :prefer_abort }
   wording: Wording = if options.weights is none { :by_count } else { :by_weight }
-  simulate_transaction(votes, weights, phases, wording, options.quiet) catch e {
+  simulate_transaction(votes, weights, policy, phases, wording, options.quiet) catch e {
     return io.report(1, "finish: output was lost: {e}")
   }
 

@@ -88,6 +88,35 @@ test "the help describes weights and observers" with scenarios {
   })
 }
 
+test "the help describes --prefer-commit" with scenarios {
+  with_tool(() => {
+    stdout = run_command("--help").stdout
+    expect stdout.contains("--prefer-commit") and stdout.contains("propose commit instead of abort")
+  })
+}
+
+test "--prefer-commit saves a transaction after an outage, and says why" with scenarios {
+  with_tool(() => {
+    stdout = run_command("--prefer-commit yes,yes all:1 none all").stdout
+    expect stdout.contains(
+      "site 1 proposed commit in attempt 2: every site backed it, and reported no attempt\n"
+    )
+    expect stdout.ends_with("Result: sites 1-2 committed.\n")
+  })
+}
+
+// Site 3 misses the request to vote, and is back in time to back site 1. As site 1 proposes, site 3
+// is connected, cut off or down, and it aborts when it times out.
+test "--prefer-commit changes nothing if a backer hadn't voted" with scenarios {
+  arguments = "yes,yes,{each("yes", "no")} 1,2:1 none 1,2:4 all:2 {each("all", "1,2/3", "1,2 3")}"
+  with_tool(() => {
+    outcome = run_command("--prefer-commit {arguments}")
+    expect outcome.stdout.contains("sites 1-3 backed site 1 for attempt 2, reporting no tentative")
+    expect outcome.stdout.ends_with("Result: sites 1-3 aborted.\n")
+    expect outcome == run_command(arguments)
+  })
+}
+
 test "a mistake is reported before anything runs" with scenarios {
   (arguments, message) = each(
     ("yes,maybe", "votes: a vote is yes or no, not 'maybe'"),

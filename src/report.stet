@@ -95,8 +95,11 @@ fn describe_act(act: Act) -> Text {
 
 fn describe_basis(proposed: Stamp, basis: Stamp?) -> Text {
   if proposed.attempt == first_attempt { return "every site voted yes" }
-  latest = basis else return "a majority elected it, and reported no attempt"
-  "a majority elected it, and the latest report was {describe_stamp(latest)}"
+  match (basis, proposed.direction) {
+    (some(latest), _) => "a majority elected it, and the latest report was {describe_stamp(latest)}"
+    (none, :commit) => "every site backed it, and reported no attempt"
+    (none, :abort) => "a majority elected it, and reported no attempt"
+  }
 }
 
 fn describe_state(state: State) -> Text {
