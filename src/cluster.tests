@@ -23,7 +23,7 @@ test "with no failures, the transaction commits exactly when every vote is yes" 
   var rng = random.new(seed)
   votes = [first] + others
   weights = each(Weights.equal(votes.size), Weights(draw_weights(edit rng, votes.size)))
-  var cluster = Cluster(votes, weights)
+  var cluster = Cluster(votes, weights, each(Policy.all))
   cluster.drain(cluster.ids())
   for site in cluster.sites {
     expect site.decision() == if votes.has(:no) { :abort } else { :commit }
@@ -80,6 +80,7 @@ test "after any loss, delay, repeat or crash, sites agree and a connected majori
 ) {
   var rng = random.new(seed)
   is_weighted = each(false, true)
+  policy = each(Policy.all)
   for _ in 0..20 {
     votes = List.filled_by(1 + rng.below(6), _ => if rng.below(30) == 0 { Vote.no } else { :yes })
     weights = if is_weighted {
@@ -88,7 +89,7 @@ test "after any loss, delay, repeat or crash, sites agree and a connected majori
       Weights.equal(votes.size)
     }
 
-    var cluster = Cluster(votes, weights)
+    var cluster = Cluster(votes, weights, policy)
 
     // Most runs get past the voting, since otherwise nearly all would abort at once.
     if rng.below(4) > 0 {

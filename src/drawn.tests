@@ -2,18 +2,23 @@
 // recoveries get under way and are interrupted at every stage.
 import random
 import ./network { Phase }
-import ./site { Vote }
+import ./site { Policy, Vote }
 import ./tally { SiteId }
 import ./weights { Weight, Weights }
 
 // `given_weights` is none for a run without --weights.
-pub data Run { votes: List<Vote>, phases: List<Phase>, given_weights: List<Weight>? = none }
+pub data Run {
+  votes: List<Vote>,
+  phases: List<Phase>,
+  given_weights: List<Weight>? = none,
+  policy: Policy = :prefer_abort,
+}
 
 pub fn Run.weights(self) -> Weights {
   Weights(@given_weights else List.filled(@votes.size, Weight(1)))
 }
 
-pub fn draw_run(edit rng: random.Rng, is_weighted: Bool) -> Run {
+pub fn draw_run(edit rng: random.Rng, is_weighted: Bool, policy: Policy) -> Run {
   site_count = 1 + rng.below(7)
   votes = List.filled_by(site_count, _ => if rng.below(30) == 0 { Vote.no } else { :yes })
 
@@ -21,12 +26,28 @@ pub fn draw_run(edit rng: random.Rng, is_weighted: Bool) -> Run {
   var phases: List<Phase> = [
     Phase { group_of: List.filled(site_count, 0), max_rounds: [0, 1, 2, 2, 2, 3][rng.below(6)] },
   ]
+  if policy is :prefer_commit and rng.below(3) > 0 { phases = draw_outage(edit rng, site_count) }
   for _ in 0..rng.below(12) { phases.push(draw_phase(edit rng, site_count)) }
   Run {
     votes,
     phases,
     given_weights: if is_weighted { draw_weights(edit rng, site_count) } else { none },
+    policy,
   }
+}
+
+// The power fails before the votes are counted, and every site is back for the election. Often one
+// of them has missed the request to vote, and is down until a candidate stands.
+fn draw_outage(edit rng: random.Rng, site_count: Size) -> List<Phase> {
+  everyone: List<Size?> = List.filled(site_count, 0)
+  var voters = copy everyone
+  if rng.below(3) == 0 { voters[rng.below(site_count)] = none }
+  [
+    Phase { group_of: voters, max_rounds: 1 },
+    Phase { group_of: List.filled(site_count, none), max_rounds: none },
+    Phase { group_of: voters, max_rounds: 4 },
+    Phase { group_of: everyone, max_rounds: 1 + rng.below(5) },
+  ]
 }
 
 // Most weights are small, so that observers, ties and exact halves are common.
@@ -73,6 +94,8 @@ pub fn Run.arguments(self) -> Text {
   if @given_weights is some(weights) {
     words.add(" --weights {weights.map(weight => "{weight}").join(",")}")
   }
+
+  if @policy is :prefer_commit { words.add(" --prefer-commit") }
 
   for phase in @phases {
     groups = groups_in(phase).map(group => group.map(number => "{number}").join(","))

@@ -1,7 +1,7 @@
 import random
 import ./drawn { draw_majority, draw_run, draw_weights, outweigh_the_rest }
 import ./plain { PlainNetwork }
-import ./site { State, Vote }
+import ./site { Policy, State, Vote }
 import ./weights { Weight }
 
 // Each character is a site's group, or a dot if the site is down.
@@ -177,8 +177,20 @@ test "so do three weighted sites, from the states that they reach in two attempt
   explore_three([:yes, :yes, :yes], Weights(weights), attempts: 2)
 }
 
-fn explore_three(votes: [Vote], weights: Weights, attempts: Attempt) {
-  var pending: List<Cluster> = [Cluster(votes, weights)]
+test "so do three sites that prefer commit, from the states that they reach in two attempts" {
+  set_time_limit(120s)
+  votes = [each(Vote.all), each(Vote.all), each(Vote.all)]
+  weights: [Weight; 3] = each([1, 1, 1], [1, 2, 0])
+  explore_three(votes, Weights(weights), attempts: 2, policy: :prefer_commit)
+}
+
+fn explore_three(
+  votes: [Vote],
+  weights: Weights,
+  attempts: Attempt,
+  policy: Policy = :prefer_abort,
+) {
+  var pending: List<Cluster> = [Cluster(votes, weights, policy)]
   var seen = Set<(List<Site>, List<Message>)>()
   while pending.pop() is some(before) {
     for groups in splits_of_three { expect_settles(before, groups) }
@@ -198,6 +210,7 @@ fn explore_three(votes: [Vote], weights: Weights, attempts: Attempt) {
 test "after random partitions of up to seven sites, they agree and a majority decides" (seed: u32) {
   var rng = random.new(seed)
   is_weighted = each(false, true)
+  policy = each(Policy.all)
   for _ in 0..10 {
     site_count = 1 + rng.below(7)
     votes = List.filled_by(site_count, _ => if rng.below(30) == 0 { Vote.no } else { :yes })
@@ -207,7 +220,7 @@ test "after random partitions of up to seven sites, they agree and a majority de
       Weights.equal(site_count)
     }
 
-    var cluster = Cluster(votes, weights)
+    var cluster = Cluster(votes, weights, policy)
     _ = run_phase(edit cluster, phase("a".repeat(site_count), rng.below(4)))
     for _ in 0..12 {
       groups =
@@ -222,9 +235,9 @@ test "after random partitions of up to seven sites, they agree and a majority de
 
 test "the network agrees with a plain version" (seed: u32) {
   var rng = random.new(seed)
-  run = draw_run(edit rng, is_weighted: each(false, true))
-  var cluster = Cluster(run.votes, run.weights())
-  var plain = PlainNetwork(run.votes, run.weights())
+  run = draw_run(edit rng, is_weighted: each(false, true), policy: each(Policy.all))
+  var cluster = Cluster(run.votes, run.weights(), run.policy)
+  var plain = PlainNetwork(run.votes, run.weights(), run.policy)
   for each_phase in run.phases {
     losses = run_phase(edit cluster, each_phase).map(round => Int(round.lost))
     expect losses == plain.run(each_phase).map(round => round.lost)
@@ -237,8 +250,8 @@ data WatchedRound { before: Cluster, group_of: List<Size?>, round: Round, after:
 // Draws a run, and plays it one round at a time.
 fn watch_rounds(seed: u32) -> List<WatchedRound> {
   var rng = random.new(seed), watched = List<WatchedRound>()
-  run = draw_run(edit rng, is_weighted: each(false, true))
-  var cluster = Cluster(run.votes, run.weights())
+  run = draw_run(edit rng, is_weighted: each(false, true), policy: each(Policy.all))
+  var cluster = Cluster(run.votes, run.weights(), run.policy)
   for each_phase in run.phases {
     group_of = each_phase.group_of
     for _ in 0..(each_phase.max_rounds else 12) {
@@ -329,8 +342,8 @@ test "a majority that stays the same decides, while the other sites split, crash
   seed: u32,
 ) {
   var rng = random.new(seed)
-  run = draw_run(edit rng, is_weighted: each(false, true))
-  var cluster = Cluster(run.votes, run.weights())
+  run = draw_run(edit rng, is_weighted: each(false, true), policy: each(Policy.all))
+  var cluster = Cluster(run.votes, run.weights(), run.policy)
   for each_phase in run.phases { _ = run_phase(edit cluster, each_phase) }
 
   site_count = run.votes.size
@@ -396,13 +409,13 @@ test "whatever came before, and whatever one other site does, a connected majori
   seed: u32,
 ) {
   var rng = random.new(seed)
-  run = draw_run(edit rng, is_weighted: each(false, true))
+  run = draw_run(edit rng, is_weighted: each(false, true), policy: each(Policy.all))
   site_count = run.votes.size
   ids = List.filled_by(site_count, id => SiteId(id))
   all_but_one = ids.map(other => ids.filter(id => id != other))
   majorities = all_but_one.filter(members => outweigh_the_rest(members, run.weights()))
   if majorities.is_empty() { return }
-  var cluster = Cluster(run.votes, run.weights())
+  var cluster = Cluster(run.votes, run.weights(), run.policy)
   for each_phase in run.phases {
     _ = run_phase(edit cluster, each_phase)
     expect_cannot_be_held_up(cluster, majorities[rng.below(majorities.size)])
@@ -426,8 +439,8 @@ test "two sites can't hold up a majority by being heavier, or by being observers
 
 test "a bare majority of up to seven sites decides, while the others repeat any moves" (seed: u32) {
   var rng = random.new(seed)
-  run = draw_run(edit rng, is_weighted: each(false, true))
-  var start = Cluster(run.votes, run.weights())
+  run = draw_run(edit rng, is_weighted: each(false, true), policy: each(Policy.all))
+  var start = Cluster(run.votes, run.weights(), run.policy)
   for each_phase in run.phases.first_items(1 + rng.below(4)) {
     _ = run_phase(edit start, each_phase)
   }

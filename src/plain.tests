@@ -2,7 +2,7 @@
 // code with cluster.stet or network.stet, and it keeps a full record of what each site did.
 import ./messages { Message }
 import ./network { Phase }
-import ./site { Site, Vote, vote_request }
+import ./site { Policy, Site, Vote, vote_request }
 import ./weights { Weights }
 
 // A site heard a message or timed out.
@@ -10,10 +10,10 @@ pub data Event { before: Site, after: Site, sent: Message? }
 
 pub data PlainRound { events: List<Event> = [], lost: Int = 0 }
 
-pub data PlainNetwork { sites: List<Site>, in_flight: List<Message> }
+pub data PlainNetwork { sites: List<Site>, in_flight: List<Message>, yes_votes: Int = 0 }
 
-pub fn PlainNetwork.new(votes: [Vote], weights: Weights) -> PlainNetwork {
-  sites = List.filled_by(votes.size, id => Site(id, weights, votes[id]))
+pub fn PlainNetwork.new(votes: [Vote], weights: Weights, policy: Policy) -> PlainNetwork {
+  sites = List.filled_by(votes.size, id => Site(id, weights, votes[id], policy))
   PlainNetwork { sites, in_flight: [vote_request()] }
 }
 
@@ -32,6 +32,7 @@ pub fn PlainNetwork.run(edit self, phase: Phase) -> List<PlainRound> {
     has_timed_out = has_timed_out or @in_flight.is_empty()
     round = if @in_flight.is_empty() { @time_out(running) } else { @deliver(phase) }
     @in_flight = round.events.filter_map(event => event.sent)
+    @yes_votes += @in_flight.count(message => message.body is :yes_vote)
     rounds.push(round)
   }
 

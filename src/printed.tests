@@ -7,7 +7,7 @@ import ./main { with_tool }
 import ./messages { Stamp }
 import ./network { Phase }
 import ./plain { Event, PlainNetwork, PlainRound }
-import ./site { Site }
+import ./site { Policy, Site }
 import ./tally { Tally }
 import ./transcript {
   PrintedRound, PrintedSite, Said, Transcript, number, read_sentence, read_transcript,
@@ -23,7 +23,8 @@ test "the states, the rounds and the result that are printed are what the sites 
     with scenarios {
   var rng = random.new(seed)
   is_weighted = each(false, true)
-  with_tool(() => for _ in 0..5 { expect_faithful(draw_run(edit rng, is_weighted)) })
+  policy = each(Policy.all)
+  with_tool(() => for _ in 0..5 { expect_faithful(draw_run(edit rng, is_weighted, policy)) })
 }
 
 fn expect_faithful(run: Run) {
@@ -40,13 +41,17 @@ fn expect_faithful(run: Run) {
 
   expect transcript.phases.size == run.phases.size
 
-  var plain = PlainNetwork(run.votes, run.weights())
+  var plain = PlainNetwork(run.votes, run.weights(), run.policy)
   for index, phase in run.phases {
     printed = transcript.phases[index]
     expect printed.groups.map(group => read_sentence(group)) == heading_for(phase)
     rounds = plain.run(phase)
     expect printed.rounds.size == rounds.size
-    for position, round in rounds { expect_round(printed.rounds[position], round, run) }
+    all_voted_yes = plain.yes_votes == run.votes.size
+    for position, round in rounds {
+      expect_round(printed.rounds[position], round, run, all_voted_yes)
+    }
+
     expect printed.sites == plain.sites.map(site => row_for(site, phase, run))
   }
 
@@ -75,9 +80,9 @@ fn heading_for(phase: Phase) -> List<List<Said>> {
   parts
 }
 
-fn expect_round(printed: PrintedRound, round: PlainRound, run: Run) {
+fn expect_round(printed: PrintedRound, round: PlainRound, run: Run, all_voted_yes: Bool) {
   acts = Set.of(round.events.filter_map(event => {
-    Said { site: event.after.id + 1, words: try act_words(event, run) }
+    Said { site: event.after.id + 1, words: try act_words(event, run, all_voted_yes) }
   }))
 
   expect Set.of(printed.acts) == acts and printed.acts.size == acts.size
@@ -93,7 +98,7 @@ fn expect_round(printed: PrintedRound, round: PlainRound, run: Run) {
 }
 
 // The program goes by the message that a site sent. This goes by how the site changed, if it did.
-fn act_words(event: Event, run: Run) -> Text? {
+fn act_words(event: Event, run: Run, all_voted_yes: Bool) -> Text? {
   Event { before, after, sent } = event
   if before.state is :decided(_, _) { return sent.map(_ => "answered with the outcome") }
   if after.state is :decided(_, _) { return "{state_words(after)}: {reason_words(after, run)}" }
@@ -120,6 +125,14 @@ fn act_words(event: Event, run: Run) -> Text? {
     _ if message.to is :only(_) => "answered the roll call"
     (:collecting_votes(_), :proposing(_)) => "proposed commit in attempt 1: every site voted yes"
     (:standing(election), :proposing(_)) => {
+      has_every_report = numbers_in(election.backers, false).is_empty()
+      if run.policy is :prefer_commit
+          and has_every_report
+          and election.latest is none
+          and all_voted_yes {
+        return "proposed commit in attempt {election.attempt}: every site backed it, and reported no attempt"
+      }
+
       direction = election.latest?.direction.name else "abort"
       basis = election.latest.map(stamp => "the latest report was {stamp_words(stamp)}")
         else "reported no attempt"
@@ -224,7 +237,8 @@ test "the printed rounds lead to the printed states, and bear out their reasons"
     with scenarios {
   var rng = random.new(seed)
   is_weighted = each(false, true)
-  with_tool(() => for _ in 0..5 { expect_coherent(draw_run(edit rng, is_weighted)) })
+  policy = each(Policy.all)
+  with_tool(() => for _ in 0..5 { expect_coherent(draw_run(edit rng, is_weighted, policy)) })
 }
 
 // Few drawn runs split the sites during the voting, when some give up while others call the roll.
@@ -288,6 +302,12 @@ fn expect_borne_out(words: Str, story: [Said], run: Run) {
   match words.words().list() {
     ["proposed", "commit", "in", "attempt", "1:", ..] =>
       expect sites_that(story, "voted yes").size == run.votes.size
+    ["proposed", "commit", "in", "attempt", attempt, "every", "site", "backed", ..] => {
+      backing = "for attempt {attempt.trim_suffix(":")}, reporting no tentative state"
+      expect run.policy is :prefer_commit
+      expect story.count(said => said.words.ends_with(backing)) == run.votes.size
+      expect sites_that(story, "voted yes").size == run.votes.size
+    }
     ["proposed", _, "in", "attempt", attempt, ..] => {
       backers = story.filter(said => said.words.contains("for attempt {attempt.trim_suffix(":")},"))
       expect is_majority(backers.map(said => said.site), run)
