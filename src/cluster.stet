@@ -3,7 +3,9 @@
 import ./messages { Direction, Message, Stamp }
 import ./progress/polls { announces, is_responsive, takes_initiative }
 import ./safety/conduct { good_conduct_keeps_consistency, is_consistent, with_response }
-import ./safety/history { commit_needs_every_vote, is_carried, only_one_outcome, was_carried }
+import ./safety/history {
+  commit_needs_every_vote, has_said, is_carried, only_one_outcome, was_carried,
+}
 import ./safety/steps
 import ./site { Policy, Proposal, Site, Vote, is_explained, is_open_change, vote_request }
 import ./tally { SiteId }
@@ -44,10 +46,11 @@ pub proof fn sites_agree(cluster: Cluster) {
   only_one_outcome(cluster.sent, cluster.weights)
 }
 
-// One no vote rules out a commit.
+// One no vote rules out a commit, and so does a vote that hasn't been cast.
 pub proof fn commit_is_unanimous(cluster: Cluster) {
   require cluster.has_decided(:commit)
   claim every site in cluster.sites { site.vote is :yes }
+  claim every site in cluster.sites { has_said(cluster.sent, site.id, :yes_vote) }
 
   commit_needs_every_vote(cluster.sent, cluster.weights)
 }

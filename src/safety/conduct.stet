@@ -19,7 +19,8 @@ pub spec fn is_grounded(site: Site, sent: [Message]) -> Bool {
 
 pub spec fn is_state_grounded(site: Site, sent: [Message]) -> Bool {
   match site.state {
-    :not_voted | :voted_yes => true
+    :not_voted => true
+    :voted_yes => has_said(sent, site.id, :yes_vote)
     :tentative(stamp) => was_proposed(sent, stamp) and stamp.attempt <= site.joined
     :decided(direction, grounds) => may_decide(sent, site.weights, direction)
       and if grounds is :majority(attempt) {
@@ -50,7 +51,10 @@ pub spec fn remembers(site: Site, message: Message) -> Bool {
   message.from != site.id or match message.body {
     :yes_vote => site.vote is :yes and site.state is not :not_voted
     :veto => site.state is :decided(_, _)
-    :report(attempt, _) => attempt <= site.joined
+    :candidacy(_) => site.role is not :collecting_votes(_)
+    :report(attempt, reported) => attempt <= site.joined
+      and site.role is not :collecting_votes(_)
+      and if reported is :voted_yes { site.state is not :not_voted }
     :acknowledgment(attempt) => attempt <= site.joined and match site.state {
       :not_voted | :voted_yes => false
       :tentative(stamp) => attempt <= stamp.attempt

@@ -22,12 +22,13 @@ pub spec fn is_from_before(sent: [Message], reported: Stamp?, attempt: Attempt) 
   if reported is some(stamp) { was_proposed(sent, stamp) and stamp.attempt < attempt } else { true }
 }
 
-// Whether this is a site's report to a candidate, and its stamp is no later than the election's.
+// Whether this is a site's report to a candidate, and the election takes account of it.
 pub spec fn is_backing(message: Message, candidate: SiteId, election: Election) -> Bool {
   message.to == :only(candidate)
     and message.body is :report(attempt, reported)
     and attempt == election.attempt
     and is_as_late(election.latest, reported.stamp())
+    and (election.has_nonvoter or reported is not :not_voted)
 }
 
 // Whether a candidate's record of an election matches what was sent.
@@ -62,6 +63,7 @@ pub spec fn is_true_proposal(sent: [Message], weights: Weights, proposal: Propos
 }
 
 // Whether a majority elected this leader, and the stamp follows the latest that they reported.
+// If they reported none, commit takes the backing of every site, each after its vote.
 pub spec fn gives_mandate(
   sent: [Message],
   weights: Weights,
@@ -72,7 +74,13 @@ pub spec fn gives_mandate(
   is_true_election(sent, weights, leader, election)
     and election.backers.is_majority()
     and stamp.attempt == election.attempt
-    and stamp.direction == if election.latest is some(latest) { latest.direction } else { :abort }
+    and if election.latest is some(latest) {
+      stamp.direction == latest.direction
+    } else {
+      stamp.direction is :abort
+        or (not election.has_nonvoter
+          and every has_backed in election.backers.answered { has_backed })
+    }
 }
 
 pub spec fn may_propose(sent: [Message], weights: Weights, leader: SiteId, stamp: Stamp) -> Bool {
@@ -106,8 +114,9 @@ pub spec fn may_decide(sent: [Message], weights: Weights, direction: Direction) 
 pub spec fn is_justified(sent: [Message], weights: Weights, message: Message) -> Bool {
   message.from < weights.site_count() and match message.body {
     :candidacy(_) => weights.at(message.from) > 0
-    :report(attempt, reported) =>
-      message.to is :only(_) and is_from_before(sent, reported.stamp(), attempt)
+    :report(attempt, reported) => message.to is :only(_)
+      and is_from_before(sent, reported.stamp(), attempt)
+      and if reported is :voted_yes { has_said(sent, message.from, :yes_vote) }
     :proposal(stamp) => may_propose(sent, weights, message.from, stamp)
     :outcome(direction) => may_decide(sent, weights, direction)
     else => true
@@ -122,6 +131,7 @@ pub spec fn contradicts(a: Message, b: Message) -> Bool {
       earlier < attempt and not (reported is :tentative(stamp) and stamp.attempt >= earlier)
     (:proposal(stamp), :proposal(other)) => stamp.attempt == other.attempt and stamp != other
     (:veto, :yes_vote) => a.from != coordinator
+    (:veto, :report(_, :voted_yes)) => true
     (:veto, :proposal(stamp)) => stamp.attempt == first_attempt
     else => false
   }
@@ -157,33 +167,50 @@ pub proof fn commit_needs_every_vote(sent: [Message], weights: Weights) {
   claim every site in 0..weights.site_count() { has_said(sent, site, :yes_vote) }
   claim not was_vetoed(sent)
 
-  spec first = Stamp { direction: :commit, attempt: first_attempt }
   prove every proposal: Proposal {
     if is_carried(sent, weights, proposal) and proposal.stamp.direction is :commit {
-      was_proposed(sent, first)
+      is_unanimous(sent, weights)
     }
   } by {
-    commit_goes_back_to_coordinator(sent, weights, proposal.stamp)
-  }
-
-  prove every message in sent { message.body is not :veto } by {
-    prove is_justified(sent, weights, message)
+    commit_goes_back_to_the_votes(sent, weights, proposal.stamp)
   }
 }
 
-proof fn commit_goes_back_to_coordinator(sent: [Message], weights: Weights, stamp: Stamp) {
+spec fn is_unanimous(sent: [Message], weights: Weights) -> Bool {
+  not was_vetoed(sent) and every site in 0..weights.site_count() { has_said(sent, site, :yes_vote) }
+}
+
+// Each proposal of commit follows an earlier one, back to a leader that heard every site's yes:
+// either the coordinator, or a stand-in that every site backed.
+proof fn commit_goes_back_to_the_votes(sent: [Message], weights: Weights, stamp: Stamp) {
   require is_lawful(sent, weights), was_proposed(sent, stamp), stamp.direction is :commit
-  claim was_proposed(sent, Stamp { direction: :commit, attempt: first_attempt })
+  claim is_unanimous(sent, weights)
   decreases max(stamp.attempt, 0)
 
-  if stamp.attempt == first_attempt { return }
+  if stamp.attempt == first_attempt {
+    prove every message in sent { message.body is not :veto } by {
+      prove is_justified(sent, weights, message)
+    }
+
+    return
+  }
+
   spec leader = leader_of(sent, stamp)
   prove every election: Election {
-    if gives_mandate(sent, weights, leader, election, stamp) {
-      was_proposed(sent, Stamp { direction: :commit, attempt: first_attempt })
-    }
+    if gives_mandate(sent, weights, leader, election, stamp) { is_unanimous(sent, weights) }
   } by {
-    if election.latest is some(latest) { commit_goes_back_to_coordinator(sent, weights, latest) }
+    if election.latest is some(latest) {
+      commit_goes_back_to_the_votes(sent, weights, latest)
+    } else {
+      // Each site reported its yes, and such a site never vetoes, even if it's the coordinator.
+      prove every site in 0..weights.site_count() {
+        has_said(sent, site, :report(election.attempt, :voted_yes))
+      }
+
+      prove every message in sent { message.body is not :veto } by {
+        prove is_justified(sent, weights, message)
+      }
+    }
   }
 }
 
