@@ -19,6 +19,12 @@ for _ in $(seq 500); do weights=${weights}0,1999,; done
 expect_line 'Result: site 1001 committed; sites 1-1000 undecided.'
 grep -qF '(has weight 999500, needs 999751, lacks site 1001)' out
 
+# With --prefer-commit, it takes every one of 1,001 sites to save the transaction.
+"$PROGRAM" --prefer-commit "$votes" all:1 none all > out
+expect_line 'Result: sites 1-1001 committed.'
+"$PROGRAM" --prefer-commit "$votes" all:1 none 1-1000 > out
+expect_line 'Result: sites 1-1000 aborted; site 1001 undecided.'
+
 # Ten thousand stand-ins each crash just before they can decide.
 phases=$(for _ in $(seq 5000); do echo none 1,2:8 none 2,3:8; done)
 "$PROGRAM" --quiet yes,yes,yes all:3 $phases none all > out
