@@ -7,7 +7,7 @@ what happens in each round, and after each partition, each site's state and what
 ## Running it
 
     stet build    # writes tmp/main
-    tmp/main [--quiet] [--weights WEIGHTS] VOTES [PHASE...]
+    tmp/main [--quiet] [--prefer-commit] [--weights WEIGHTS] VOTES [PHASE...]
 
 `VOTES` has a `yes` or a `no` for each site, as in `yes,yes,no`. Site 1 coordinates.
 
@@ -81,6 +81,27 @@ is weighted to carry on:
 
     Result: sites 1-2 committed; sites 3-4 undecided.
 
+### Preferring commit
+
+A stand-in that hears of no attempt normally proposes abort, so a short outage during the voting throws
+away a good transaction. With `--prefer-commit` it proposes commit instead, if all of these are so:
+
+- Every site has backed it for this attempt, and all of their reports have reached it. That includes
+  its own, the coordinator's and any observer's. Weights make no difference here.
+- None of them reported a tentative state. If one did, it follows the latest attempt as usual.
+- Each of them had voted yes. A site that missed the request to vote can still back a candidate, but
+  its vote may be no, and it aborts if it times out, so a commit wouldn't be safe.
+
+It waits no longer for a missing report. From there it's an ordinary proposal: a majority has to
+acknowledge it, and a later stand-in treats it like any other attempt. The option goes with `--weights`
+and `--quiet`. Here the power fails before the votes are counted, and without the option all three abort:
+
+    $ tmp/main --prefer-commit yes,yes,yes all:1 none all
+    ...
+      round 7   site 1 proposed commit in attempt 2: every site backed it, and reported no attempt
+    ...
+    Result: sites 1-3 committed.
+
 ### Exit codes and size
 
 It exits with 0 whatever the sites decide, with 1 if its output can't be written, and with 2 for a
@@ -98,28 +119,32 @@ among 1,000 takes under a second and about 50 MB, with or without weights, and a
    lowest-numbered. Observers are left out of this choice. A site's streak is how many times in a row
    a majority has answered it since it last crashed, so a site that comes and goes falls behind those
    that stay connected.
-4. Each site backs one candidate for an attempt, reports its stamp, and from then on ignores earlier
-   attempts. A candidate with a majority is the stand-in. It proposes the direction of the latest
-   stamp reported, or abort if there's none, and step 2 follows.
+4. Each site backs one candidate for an attempt, reports its stamp or else whether it has voted, and
+   from then on ignores earlier attempts. A candidate with a majority is the stand-in. It proposes the
+   direction of the latest stamp reported, and step 2 follows. If there's none, it proposes abort,
+   unless `--prefer-commit` applies.
 
 These rules are in src/site.stet, and the simulated network is in src/network.stet.
 
 ## What's proved and what's tested
 
-**Proved,** for any number of sites, any weights, and any sequence of crashes, timeouts and lost, late,
-reordered or repeated messages. The claims are in src/cluster.stet and src/site.stet, and the argument
-is in src/safety/. That a majority means more than half of the weight is claimed in src/tally.stet.
+**Proved,** for any number of sites, any weights, with or without `--prefer-commit`, and for any
+sequence of crashes, timeouts and lost, late, reordered or repeated messages. The claims are in
+src/cluster.stet and src/site.stet, and the argument is in src/safety/. That a majority means more
+than half of the weight is claimed in src/tally.stet.
 - No two sites reach opposite decisions, and no site takes one back.
-- No site commits if any site's vote is no, even an observer's.
+- No site commits if any site's vote is no, even an observer's, or until every site has cast its yes.
 - No site commits until a majority has been in tentative commit in the same attempt.
 - No leader counts its proposal as carried, in either direction, until a majority has acknowledged it.
 - A stand-in proposes only with a majority's backing, and follows the highest-numbered attempt in the
   reports that reached it while it stood.
+- If those reports show no attempt, it proposes commit exactly when it prefers commit and has a report
+  from every site that it voted yes. Otherwise it proposes abort.
 - An observer never stands for election, and no roll call nominates one.
 
 **Proved of the simulated network,** where timers are shared and slower than messages, for any number
-of sites, any weights and whatever phases came before. The claims are in src/network.stet, and the
-argument for the first two is in src/progress/.
+of sites, any weights, with or without `--prefer-commit`, and whatever phases came before. The claims
+are in src/network.stet, and the argument for the first two is in src/progress/.
 - Every phase ends within 37 rounds, or within N if it has `:N`. It can't panic, unless an attempt
   number or a streak passes 2^63, or a round loses over 2^56 messages. It can still run out of memory.
 - Unless a phase uses up its `:N`, every site in a group that's a majority has decided by its end.
@@ -131,20 +156,21 @@ argument for the first two is in src/progress/.
 - The record of a phase's rounds shows each site whose state changed entering its new state, and
   shows no decision that wasn't made. This stops at the record, before it's put into words.
 
-**Only tested,** with drawn weights and without weights wherever the runs are random:
+**Only tested,** with and without drawn weights and `--prefer-commit` wherever the runs are random:
 - All that's printed. On random command lines of up to seven sites, the output is read back, and each
   heading, round, state, reason and the `Result:` line is compared with what the sites did in a plain
   version of the network. Another test checks that the printed rounds lead to the printed states.
 - The rest of the network: that every message that can arrive does, once, and the count of those that
   are lost. It's compared with that plain version on random runs.
-- A transaction with no failures commits if every vote is yes. No proof says that anything commits.
+- A transaction with no failures commits if every vote is yes, and `--prefer-commit` saves one after
+  an outage during the voting. No proof says that anything commits.
 - A site that's left waiting at the end of a phase with no `:N` is really stuck. This is checked for
   all 15 partitions, from the states that three sites reach in three attempts (two attempts, for
-  six choices of weights), and on random runs of up to seven sites. Where states differ only in their
-  streaks, one of them is tried.
+  six choices of weights, and for two with `--prefer-commit`), and on random runs of up to seven
+  sites. Where states differ only in their streaks, one of them is tried.
 - A majority that stays connected decides even while other sites keep joining it, leaving and
   crashing. Every such sequence is tried for one other site, from random states, and for two other
   sites, from one state each of five equal sites and three weighted clusters. Random repeating
   sequences are tried on up to seven sites.
 - A majority also decides when sites time out one at a time.
-- Reading the arguments, including the weights.
+- Reading the arguments, including the weights, and passing `--prefer-commit` on to the sites.
