@@ -133,13 +133,14 @@ sequence of crashes, timeouts and lost, late, reordered or repeated messages. Th
 src/cluster.stet and src/site.stet, and the argument is in src/safety/. That a majority means more
 than half of the weight is claimed in src/tally.stet.
 - No two sites reach opposite decisions, and no site takes one back.
-- No site commits if any site's vote is no, even an observer's, or until every site has cast its yes.
+- No site commits until every site has voted yes. One no vote rules it out, even an observer's.
 - No site commits until a majority has been in tentative commit in the same attempt.
-- No leader counts its proposal as carried, in either direction, until a majority has acknowledged it.
+- A proposal to commit or abort is carried only once a majority has acknowledged it. An abort for a no
+  vote, or for a timeout during the voting, needs no majority.
 - A stand-in proposes only with a majority's backing, and follows the highest-numbered attempt in the
   reports that reached it while it stood.
-- If those reports show no attempt, it proposes commit exactly when it prefers commit and has a report
-  from every site that it voted yes. Otherwise it proposes abort.
+- If those reports show no attempt, it proposes abort, with one exception. With `--prefer-commit`, it
+  proposes commit if every site has reported a yes vote.
 - An observer never stands for election, and no roll call nominates one.
 
 **Proved of the simulated network,** where timers are shared and slower than messages, for any number
@@ -149,12 +150,15 @@ are in src/network.stet, and the argument for the first two is in src/progress/.
   number or a streak passes 2^63, or a round loses over 2^56 messages. It can still run out of memory.
 - Unless a phase uses up its `:N`, every site in a group that's a majority has decided by its end.
   This covers one phase. A majority that stays connected over several is only tested.
-- A message never crosses a partition, or comes from or reaches a site that's down.
+- A message arrives only if its sender and recipient are both up and in the same group in the round of
+  its arrival. So one that's sent just before a partition heals can still get through.
 - A lost message stays lost: after a round, only the messages sent in that round are in flight.
 - A site that's down hears nothing and doesn't time out. It keeps its state and attempt numbers, and
   forgets only what it was counting, including its streak.
-- The record of a phase's rounds shows each site whose state changed entering its new state, and
-  shows no decision that wasn't made. This stops at the record, before it's put into words.
+- If a phase leaves a site in a new state, the record of its rounds shows the site entering that state.
+  The record shows no decision that wasn't made. The rest of it, and how it's printed, are only tested.
+
+The proofs say that a majority decides, but not that it ever commits. That's only tested.
 
 **Only tested,** with and without drawn weights and `--prefer-commit` wherever the runs are random:
 - All that's printed. On random command lines of up to seven sites, the output is read back, and each
@@ -162,8 +166,9 @@ are in src/network.stet, and the argument for the first two is in src/progress/.
   version of the network. Another test checks that the printed rounds lead to the printed states.
 - The rest of the network: that every message that can arrive does, once, and the count of those that
   are lost. It's compared with that plain version on random runs.
-- A transaction with no failures commits if every vote is yes, and `--prefer-commit` saves one after
-  an outage during the voting. No proof says that anything commits.
+- A transaction with no failures commits if every vote is yes. `--prefer-commit` saves one if every
+  site votes yes, goes down before the votes are counted, and comes back. It doesn't help if the
+  coordinator stays up and misses a vote, since the coordinator then aborts.
 - A site that's left waiting at the end of a phase with no `:N` is really stuck. This is checked for
   all 15 partitions, from the states that three sites reach in three attempts (two attempts, for
   six choices of weights, and for two with `--prefer-commit`), and on random runs of up to seven
