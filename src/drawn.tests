@@ -50,6 +50,39 @@ fn draw_outage(edit rng: random.Rng, site_count: Size) -> List<Phase> {
   ]
 }
 
+// Any number of sites miss the request to vote, and the others hold up to three elections. Those
+// sites are mostly down, or they'd time out and abort, but come back as each candidate stands.
+pub fn draw_missed_votes(edit rng: random.Rng, is_weighted: Bool, policy: Policy) -> Run {
+  site_count = 2 + rng.below(6)
+  everyone: List<Size?> = List.filled(site_count, 0)
+  var voters = copy everyone
+  for _ in 0..rng.below(4) { voters[1 + rng.below(site_count - 1)] = none }
+
+  var phases: List<Phase> = [Phase { group_of: voters, max_rounds: 1 }]
+  for _ in 0..=rng.below(3) {
+    phases.push(Phase { group_of: List.filled(site_count, none), max_rounds: none })
+    phases.push(Phase { group_of: voters, max_rounds: 4 })
+
+    // The candidacy arrives, and then the reports do. Either may miss a site.
+    for _ in 0..2 {
+      var reached = copy everyone
+      if rng.below(4) == 0 { reached[rng.below(site_count)] = none }
+      phases.push(Phase { group_of: reached, max_rounds: 1 })
+    }
+
+    // The candidate may propose, and the proposal may arrive.
+    group_of = if rng.below(5) == 0 { everyone } else { voters }
+    phases.push(Phase { group_of, max_rounds: rng.below(3) })
+  }
+
+  Run {
+    votes: voters.map(group => if group is none and rng.below(3) == 0 { Vote.no } else { :yes }),
+    phases,
+    given_weights: if is_weighted { draw_weights(edit rng, site_count) } else { none },
+    policy,
+  }
+}
+
 // Most weights are small, so that observers, ties and exact halves are common.
 pub fn draw_weights(edit rng: random.Rng, site_count: Size) -> List<Weight> {
   choices: List<Weight> = [0, 0, 0, 0, 1, 1, 1, 1, 2, 2, 2, 3, 3, 5, 1_000_000]

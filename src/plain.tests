@@ -1,8 +1,9 @@
 // A plain version of the network, written from NOTES.md. It drives the real sites, but shares no
 // code with cluster.stet or network.stet, and it keeps a full record of what each site did.
-import ./messages { Message }
+import ./messages { Attempt, Message, Report }
 import ./network { Phase }
 import ./site { Policy, Site, Vote, vote_request }
+import ./tally { SiteId }
 import ./weights { Weights }
 
 // A site heard a message or timed out.
@@ -10,7 +11,7 @@ pub data Event { before: Site, after: Site, sent: Message? }
 
 pub data PlainRound { events: List<Event> = [], lost: Int = 0 }
 
-pub data PlainNetwork { sites: List<Site>, in_flight: List<Message>, yes_votes: Int = 0 }
+pub data PlainNetwork { sites: List<Site>, in_flight: List<Message>, arrived: List<Message> = [] }
 
 pub fn PlainNetwork.new(votes: [Vote], weights: Weights, policy: Policy) -> PlainNetwork {
   sites = List.filled_by(votes.size, id => Site(id, weights, votes[id], policy))
@@ -32,11 +33,21 @@ pub fn PlainNetwork.run(edit self, phase: Phase) -> List<PlainRound> {
     has_timed_out = has_timed_out or @in_flight.is_empty()
     round = if @in_flight.is_empty() { @time_out(running) } else { @deliver(phase) }
     @in_flight = round.events.filter_map(event => event.sent)
-    @yes_votes += @in_flight.count(message => message.body is :yes_vote)
     rounds.push(round)
   }
 
   rounds
+}
+
+// For each site, its report for this attempt, or none if that hasn't reached the candidate.
+pub fn PlainNetwork.reports_to(self, candidate: SiteId, attempt: Attempt) -> List<Report?> {
+  var reports: List<Report?> = List.filled(@sites.size, none)
+  for message in @arrived {
+    :report(answered, report) = message.body else continue
+    if message.to == :only(candidate) and answered == attempt { reports[message.from] = report }
+  }
+
+  reports
 }
 
 fn cannot_find_majority(site: Site) -> Bool {
@@ -68,6 +79,7 @@ fn PlainNetwork.deliver(edit self, phase: Phase) -> PlainRound {
         (some(group), some(other)) if group == other => {
           before = @sites[to]
           sent = @sites[to].receive(message)
+          @arrived.push(Message { ..message, to: :only(to) })
           round.events.push(Event { before, after: @sites[to], sent })
         }
         else => round.lost += 1

@@ -2,9 +2,9 @@
 // the plain network. The words are written out again here, so that a slip in report.stet shows.
 import random
 import server/scenarios { run_command }
-import ./drawn { Run, draw_run, groups_in, outweigh_the_rest }
+import ./drawn { Run, draw_missed_votes, draw_run, groups_in, outweigh_the_rest }
 import ./main { with_tool }
-import ./messages { Stamp }
+import ./messages { Attempt, Report, Stamp }
 import ./network { Phase }
 import ./plain { Event, PlainNetwork, PlainRound }
 import ./site { Policy, Site }
@@ -27,6 +27,21 @@ test "the states, the rounds and the result that are printed are what the sites 
   with_tool(() => for _ in 0..5 { expect_faithful(draw_run(edit rng, is_weighted, policy)) })
 }
 
+// Few drawn runs elect a stand-in while a site has yet to vote.
+test "each proposal gives the reason that settled it, whichever sites hadn't voted" (seed: u32)
+    with scenarios {
+  var rng = random.new(seed)
+  is_weighted = each(false, true)
+  policy = each(Policy.all)
+  with_tool(
+    () => for _ in 0..3 {
+      run = draw_missed_votes(edit rng, is_weighted, policy)
+      expect_faithful(run)
+      expect_coherent(run)
+    }
+  )
+}
+
 fn expect_faithful(run: Run) {
   transcript = print(run.arguments())
   votes = run.votes.map(vote => if vote is :yes { "yes" } else { "no" }).join(", ")
@@ -47,10 +62,7 @@ fn expect_faithful(run: Run) {
     expect printed.groups.map(group => read_sentence(group)) == heading_for(phase)
     rounds = plain.run(phase)
     expect printed.rounds.size == rounds.size
-    all_voted_yes = plain.yes_votes == run.votes.size
-    for position, round in rounds {
-      expect_round(printed.rounds[position], round, run, all_voted_yes)
-    }
+    for position, round in rounds { expect_round(printed.rounds[position], round, run, plain) }
 
     expect printed.sites == plain.sites.map(site => row_for(site, phase, run))
   }
@@ -80,9 +92,9 @@ fn heading_for(phase: Phase) -> List<List<Said>> {
   parts
 }
 
-fn expect_round(printed: PrintedRound, round: PlainRound, run: Run, all_voted_yes: Bool) {
+fn expect_round(printed: PrintedRound, round: PlainRound, run: Run, plain: PlainNetwork) {
   acts = Set.of(round.events.filter_map(event => {
-    Said { site: event.after.id + 1, words: try act_words(event, run, all_voted_yes) }
+    Said { site: event.after.id + 1, words: try act_words(event, run, plain) }
   }))
 
   expect Set.of(printed.acts) == acts and printed.acts.size == acts.size
@@ -98,7 +110,7 @@ fn expect_round(printed: PrintedRound, round: PlainRound, run: Run, all_voted_ye
 }
 
 // The program goes by the message that a site sent. This goes by how the site changed, if it did.
-fn act_words(event: Event, run: Run, all_voted_yes: Bool) -> Text? {
+fn act_words(event: Event, run: Run, plain: PlainNetwork) -> Text? {
   Event { before, after, sent } = event
   if before.state is :decided(_, _) { return sent.map(_ => "answered with the outcome") }
   if after.state is :decided(_, _) { return "{state_words(after)}: {reason_words(after, run)}" }
@@ -124,21 +136,29 @@ fn act_words(event: Event, run: Run, all_voted_yes: Bool) -> Text? {
   match (before.role, after.role) {
     _ if message.to is :only(_) => "answered the roll call"
     (:collecting_votes(_), :proposing(_)) => "proposed commit in attempt 1: every site voted yes"
-    (:standing(election), :proposing(_)) => {
-      has_every_report = numbers_in(election.backers, false).is_empty()
-      if run.policy is :prefer_commit
-          and has_every_report
-          and election.latest is none
-          and all_voted_yes {
-        return "proposed commit in attempt {election.attempt}: every site backed it, and reported no attempt"
-      }
-
-      direction = election.latest?.direction.name else "abort"
-      basis = election.latest.map(stamp => "the latest report was {stamp_words(stamp)}")
-        else "reported no attempt"
-      "proposed {direction} in attempt {election.attempt}: a majority elected it, and {basis}"
-    }
+    (:standing(_), :proposing(_)) =>
+      proposal_words(after.last_stood, plain.reports_to(after.id, after.last_stood), run.policy)
     else => "timed out and called the roll"
+  }
+}
+
+// This goes by the reports that reached the stand-in, and not by what it kept of them.
+fn proposal_words(attempt: Attempt, reports: [Report?], policy: Policy) -> Text {
+  stamps = reports.filter_map(report => report?.stamp())
+  if stamps.max_by(stamp => stamp.attempt) is some(latest) {
+    return "proposed {latest.direction.name} in attempt {attempt}: a majority elected it, and the latest report was {stamp_words(latest)}"
+  }
+
+  if policy is :prefer_abort or reports.has(none) {
+    return "proposed abort in attempt {attempt}: a majority elected it, and reported no attempt"
+  }
+
+  numbers = List.filled_by(reports.size, id => Int(id) + 1)
+  nonvoters = numbers.filter(site => reports[site - 1] is some(:not_voted))
+  if nonvoters.is_empty() {
+    "proposed commit in attempt {attempt}: every site backed it, and reported no attempt"
+  } else {
+    "proposed abort in attempt {attempt}: every site backed it, but {site_words(nonvoters)} hadn't voted"
   }
 }
 
@@ -302,11 +322,18 @@ fn expect_borne_out(words: Str, story: [Said], run: Run) {
   match words.words().list() {
     ["proposed", "commit", "in", "attempt", "1:", ..] =>
       expect sites_that(story, "voted yes").size == run.votes.size
-    ["proposed", "commit", "in", "attempt", attempt, "every", "site", "backed", ..] => {
+    ["proposed", direction, "in", "attempt", attempt, "every", "site", "backed", ..] => {
       backing = "for attempt {attempt.trim_suffix(":")}, reporting no tentative state"
       expect run.policy is :prefer_commit
       expect story.count(said => said.words.ends_with(backing)) == run.votes.size
-      expect sites_that(story, "voted yes").size == run.votes.size
+
+      voters = sites_that(story, "voted yes")
+      numbers = List.filled_by(run.votes.size, id => Int(id) + 1)
+      nonvoters = numbers.filter(site => not voters.has(site))
+      expect (direction == "commit") == nonvoters.is_empty()
+      if direction == "abort" {
+        expect words.ends_with("but {site_words(nonvoters)} hadn't voted")
+      }
     }
     ["proposed", _, "in", "attempt", attempt, ..] => {
       backers = story.filter(said => said.words.contains("for attempt {attempt.trim_suffix(":")},"))
