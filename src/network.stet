@@ -4,7 +4,7 @@ import ./cluster { Cluster }
 import ./messages { Attempt, Direction, Message, Stamp }
 import ./progress/course { Stage, between_rounds, have_timed_out, most_timeouts }
 import ./progress/polls { lifetime }
-import ./site { Grounds, Site, State, attempt_after, streak_after }
+import ./site { Basis, Grounds, Site, State, attempt_after, streak_after }
 import ./tally { SiteId }
 import ./weights { Weights }
 
@@ -23,7 +23,7 @@ pub type Act =
   | answered_roll
   | stood(Attempt)
   | backed(candidate: SiteId, Attempt, reported: Stamp?)
-  | proposed(Stamp, basis: Stamp?)
+  | proposed(Stamp, Basis)
   | stamped(Stamp)
   | decided(Direction, Grounds)
   | repeated_outcome

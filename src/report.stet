@@ -2,7 +2,7 @@
 import unicode
 import ./messages { Direction, Stamp }
 import ./network { Act, Phase, Round }
-import ./site { Grounds, Site, State, first_attempt }
+import ./site { Basis, Grounds, Site, State, first_attempt }
 import ./tally { SiteId, Tally }
 import ./weights { Weights }
 
@@ -85,7 +85,7 @@ fn describe_act(act: Act) -> Text {
       "backed site {candidate + 1} for attempt {attempt}, reporting {stamp}"
     }
     :proposed(stamp, basis) => {
-      "proposed {stamp.direction.name} in attempt {stamp.attempt}: {describe_basis(stamp, basis)}"
+      "proposed {stamp.direction.name} in attempt {stamp.attempt}: {describe_basis(basis)}"
     }
     :stamped(stamp) => "entered {describe_stamp(stamp)}"
     :decided(direction, grounds) => "{past_tense(direction)}: {describe_grounds(grounds)}"
@@ -93,12 +93,14 @@ fn describe_act(act: Act) -> Text {
   }
 }
 
-fn describe_basis(proposed: Stamp, basis: Stamp?) -> Text {
-  if proposed.attempt == first_attempt { return "every site voted yes" }
-  match (basis, proposed.direction) {
-    (some(latest), _) => "a majority elected it, and the latest report was {describe_stamp(latest)}"
-    (none, :commit) => "every site backed it, and reported no attempt"
-    (none, :abort) => "a majority elected it, and reported no attempt"
+fn describe_basis(basis: Basis) -> Text {
+  match basis {
+    :all_voted_yes => "every site voted yes"
+    :latest_report(stamp) =>
+      "a majority elected it, and the latest report was {describe_stamp(stamp)}"
+    :all_backed => "every site backed it, and reported no attempt"
+    :missing_votes(nonvoters) => "every site backed it, but {named(nonvoters)} hadn't voted"
+    :no_attempt => "a majority elected it, and reported no attempt"
   }
 }
 
@@ -143,7 +145,7 @@ fn explain(site: Site, wording: Wording) -> Text {
       }
     }
     :collecting_votes(votes) =>
-      "waiting for votes from {named(members(votes, have_answered: false))}"
+      "waiting for votes from {named(votes.members(have_answered: false))}"
     :calling_roll(roll) => match roll.nominee() {
       none => "waiting for a majority to answer its roll call {progress(roll.present, wording)}"
       some(id) if roll.favorite.rank.is_leading => "waiting for site {id + 1} to finish its attempt"
@@ -166,19 +168,10 @@ fn progress(tally: Tally, wording: Wording) -> Text {
   match wording {
     :by_count => "(has {tally.count}, needs {needed})"
     :by_weight => {
-      lacking = members(tally, have_answered: false).filter(id => tally.weights.by_site[id] > 0)
+      lacking = tally.members(have_answered: false).filter(id => tally.weights.by_site[id] > 0)
       "(has weight {tally.weight}, needs {needed}, lacks {named(lacking)})"
     }
   }
-}
-
-fn members(tally: Tally, have_answered: Bool) -> List<SiteId> {
-  var ids = List<SiteId>()
-  for id, answered in tally.answered {
-    if answered == have_answered { ids.push(id) }
-  }
-
-  ids
 }
 
 fn named(ids: [SiteId]) -> Text {

@@ -38,11 +38,26 @@ pub data Contender { id: SiteId, weight: Weight, rank: Rank }
 pub data RollCall { present: Tally, highest_attempt: Attempt, favorite: Contender }
 
 // `latest` is the stamp with the highest attempt that any of the backers reported.
-// `has_nonvoter` is whether any of them reported that it hadn't voted.
-pub data Election { attempt: Attempt, backers: Tally, latest: Stamp?, has_nonvoter: Bool }
+// `nonvoters` are those that reported that they hadn't voted.
+pub data Election { attempt: Attempt, backers: Tally, latest: Stamp?, nonvoters: Tally }
 
-// `basis` is the reported stamp that the proposal follows.
-pub data Proposal { stamp: Stamp, basis: Stamp?, acknowledged: Tally }
+// Why a leader proposes what it does. The direction follows from this, and so do the printed words.
+pub type Basis =
+  | all_voted_yes  // It's the coordinator, and has every vote.
+  | latest_report(Stamp)
+  | all_backed                   // It prefers commit, and every site backed it after voting yes.
+  | missing_votes(List<SiteId>)  // The same, except that these sites hadn't voted.
+  | no_attempt                   // None was reported, and it prefers abort or lacks a report.
+
+fn Basis.direction(self) -> Direction {
+  match self {
+    :all_voted_yes | :all_backed => :commit
+    :latest_report(stamp) => stamp.direction
+    :missing_votes(_) | :no_attempt => :abort
+  }
+}
+
+pub data Proposal { stamp: Stamp, basis: Basis, acknowledged: Tally }
 
 // Everything but the role and the streak survives a crash.
 pub data Site {
@@ -163,7 +178,7 @@ pub fn Site.receive(edit self, message: Message) -> Message? {
 }
 
 // Whether `after` has one more backer, and the latest of the stamps that have been reported, and
-// knows whether any backer hadn't voted.
+// knows just which backers hadn't voted.
 spec fn takes_in(before: Election, from: SiteId, reported: Report, after: Election) -> Bool {
   stamp: Stamp? = if reported is :tentative(held) { held } else { none }
   after.attempt == before.attempt
@@ -171,7 +186,12 @@ spec fn takes_in(before: Election, from: SiteId, reported: Report, after: Electi
     and (after.latest == before.latest or after.latest == stamp)
     and is_as_late(after.latest, before.latest)
     and is_as_late(after.latest, stamp)
-    and after.has_nonvoter == (before.has_nonvoter or reported is :not_voted)
+    and after.nonvoters.answered
+      == if reported is :not_voted {
+        before.nonvoters.answered.with_item_at(from, true)
+      } else {
+        before.nonvoters.answered
+      }
 }
 
 // The site has heard nothing for a while. A timeout that comes too soon can only delay the
@@ -183,7 +203,7 @@ pub fn Site.time_out(edit self) -> Message? {
 
   // An election starts with no backers, and nothing heard.
   claim if @role is :standing(election) and @state is not :decided(_, _) {
-    election.backers.count == 0 and election.latest is none and not election.has_nonvoter
+    election.backers.count == 0 and election.latest is none and election.nonvoters.count == 0
   }
 
   // A stand-in needs a majority, and follows the latest stamp that it has heard of. With none, it
@@ -198,7 +218,23 @@ pub fn Site.time_out(edit self) -> Message? {
         (stamp.direction is :commit)
           == (old @policy is :prefer_commit
             and (every has_backed in election.backers.answered { has_backed })
-            and not election.has_nonvoter)
+            and election.nonvoters.count == 0)
+      }
+  }
+
+  // It puts an abort down to missing votes exactly if it would otherwise have proposed commit, and
+  // it names the backers that hadn't voted.
+  claim if result?.body is some(:proposal(stamp)) and old @role is :standing(election) {
+    @role is :proposing(proposal)
+      and (proposal.basis is :missing_votes(_))
+        == (stamp.direction is :abort
+          and old @policy is :prefer_commit
+          and (every has_backed in election.backers.answered { has_backed })
+          and election.latest is none)
+      and if proposal.basis is :missing_votes(named) {
+        every id: SiteId {
+          named.has(id) == (election.nonvoters.answered.get(id) == true)
+        }
       }
   }
 
@@ -218,8 +254,7 @@ pub fn Site.time_out(edit self) -> Message? {
   // A stand-in doesn't act on the first majority to report, since a slower site may know of a later
   // attempt.
   if @role is :standing(election) and election.backers.is_majority() {
-    direction = election.latest?.direction else @fresh_direction(election)
-    return @propose(Stamp { direction, attempt: election.attempt }, basis: election.latest)
+    return @propose(election.attempt, @basis_for(election))
   }
 
   favorite = @contender(@id, Rank { is_leading: false, streak: @streak })
@@ -227,11 +262,13 @@ pub fn Site.time_out(edit self) -> Message? {
   @broadcast(:roll_call)
 }
 
-// What to propose if no backer has a stamp, and so nobody has committed. A site that's missing may
-// have aborted. One that hadn't voted may yet vote no, and aborts if it times out first.
-fn Site.fresh_direction(self, election: Election) -> Direction {
-  is_unanimous = election.backers.is_everyone() and not election.has_nonvoter
-  if @policy is :prefer_commit and is_unanimous { :commit } else { :abort }
+// If no backer has a stamp, nobody has committed. But a site that's missing may have aborted, and
+// one that hadn't voted may yet vote no, and aborts if it times out first.
+fn Site.basis_for(self, election: Election) -> Basis {
+  if election.latest is some(latest) { return :latest_report(latest) }
+  if @policy is :prefer_abort or not election.backers.is_everyone() { return :no_attempt }
+  if election.nonvoters.count == 0 { return :all_backed }
+  :missing_votes(election.nonvoters.members(have_answered: true))
 }
 
 pub fn Site.crash(edit self) {
@@ -290,7 +327,7 @@ fn Site.count_vote(edit self, voter: SiteId) -> Message? {
   :collecting_votes(votes) = edit @role else return none
   votes.add(voter)
   if not votes.is_everyone() { return none }
-  @propose(Stamp { direction: :commit, attempt: first_attempt }, basis: none)
+  @propose(first_attempt, :all_voted_yes)
 }
 
 fn Site.count_present(edit self, contender: Contender, joined: Attempt) {
@@ -304,8 +341,8 @@ pub fn attempt_after(attempt: Attempt) -> Attempt { attempt + 1 }
 
 fn Site.stand(edit self, attempt: Attempt) -> Message {
   @last_stood = attempt
-  @role =
-    :standing(Election { attempt, backers: Tally(@weights), latest: none, has_nonvoter: false })
+  nobody = Tally(@weights)
+  @role = :standing(Election { attempt, backers: nobody, latest: none, nonvoters: nobody })
   @broadcast(:candidacy(attempt))
 }
 
@@ -331,7 +368,7 @@ fn Site.count_report(edit self, from: SiteId, attempt: Attempt, reported: Report
   if attempt != election.attempt { return }
   election.backers.add(from)
   election.latest = later_of(election.latest, reported.stamp())
-  if reported is :not_voted { election.has_nonvoter = true }
+  if reported is :not_voted { election.nonvoters.add(from) }
 }
 
 fn later_of(known: Stamp?, reported: Stamp?) -> Stamp? {
@@ -339,7 +376,8 @@ fn later_of(known: Stamp?, reported: Stamp?) -> Stamp? {
   if reported is some(stamp) and stamp.attempt > current.attempt { stamp } else { current }
 }
 
-fn Site.propose(edit self, stamp: Stamp, basis: Stamp?) -> Message {
+fn Site.propose(edit self, attempt: Attempt, take basis: Basis) -> Message {
+  stamp = Stamp { direction: basis.direction(), attempt }
   @role = :proposing(Proposal { stamp, basis, acknowledged: Tally(@weights) })
   @broadcast(:proposal(stamp))
 }

@@ -140,7 +140,8 @@ test "a candidate remembers a backer that hadn't voted, but not one from another
   var site = candidate()
   _ = site.hear(3, :report(attempt, :not_voted))
   _ = site.hear(4, :report(8, :voted_yes))
-  expect site.role is :standing(election) and election.has_nonvoter == (attempt == 8)
+  expect site.role is :standing(election)
+    and election.nonvoters.answered == [false, false, false, attempt == 8, false]
 }
 
 // What the candidate proposes if this is all that it hears from `odd_one`, and the other four
@@ -169,4 +170,13 @@ test "one that prefers commit still follows an attempt that it hears of" {
 test "it proposes abort if any site's report is missing or stale, or comes before that site's vote" {
   answer = each(present(1), Body.report(7, :voted_yes), Body.report(8, :not_voted))
   expect proposal_given(:prefer_commit, each(0..5), answer) == :abort
+}
+
+test "it names each backer that hadn't voted once, however often and in whatever order they report" {
+  var site = candidate(policy: :prefer_commit)
+  for from in [4, 0, 4] { _ = site.hear(from, :report(8, :not_voted)) }
+  _ = site.hear(2, :report(7, :not_voted))
+  for from in 1..4 { _ = site.hear(from, :report(8, :voted_yes)) }
+  expect site.time_out()?.body == :proposal(Stamp { direction: :abort, attempt: 8 })
+  expect site.role is :proposing(proposal) and proposal.basis == :missing_votes([0, 4])
 }

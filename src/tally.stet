@@ -22,6 +22,7 @@ pub fn Tally.add(edit self, site: SiteId) {
   require site < @answered.size
   claim @answered == (old @answered).with_item_at(site, true), @weights == old @weights
   claim @weight == old @weight + if (old @answered)[site] { 0 } else { @weights.at(site) }
+  claim @count > 0
 
   if @answered[site] { return }
   prove @weight + @weights.at(site) == @weights.held_by(@answered.with_item_at(site, true))
@@ -40,6 +41,18 @@ pub fn Tally.is_everyone(self) -> Bool {
   claim result == every has_answered in @answered { has_answered }
 
   @count == @answered.size
+}
+
+// The sites that have answered, or those that haven't.
+pub fn Tally.members(self, have_answered: Bool) -> List<SiteId> {
+  claim every id: SiteId { result.has(id) == (@answered.get(id) == have_answered) }
+
+  var ids = List<SiteId>()
+  for id, answered in @answered {
+    if answered == have_answered { ids.push(id) }
+  }
+
+  ids
 }
 
 // Any two majorities have a site in common.

@@ -28,7 +28,7 @@ pub spec fn is_backing(message: Message, candidate: SiteId, election: Election) 
     and message.body is :report(attempt, reported)
     and attempt == election.attempt
     and is_as_late(election.latest, reported.stamp())
-    and (election.has_nonvoter or reported is not :not_voted)
+    and (election.nonvoters.count > 0 or reported is not :not_voted)
 }
 
 // Whether a candidate's record of an election matches what was sent.
@@ -41,6 +41,7 @@ pub spec fn is_true_election(
   election.attempt > first_attempt
     and weights.at(candidate) > 0
     and election.backers.weights == weights
+    and election.nonvoters.weights == weights
     and is_from_before(sent, election.latest, election.attempt)
     and every site in 0..weights.site_count() {
       if election.backers.answered[site] {
@@ -78,7 +79,7 @@ pub spec fn gives_mandate(
       stamp.direction == latest.direction
     } else {
       stamp.direction is :abort
-        or (not election.has_nonvoter
+        or (election.nonvoters.count == 0
           and every has_backed in election.backers.answered { has_backed })
     }
 }
