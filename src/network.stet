@@ -278,8 +278,16 @@ fn time_out_all(edit cluster: Cluster, phase: Phase) -> Round {
 
     if not phase.is_up(id) { continue }
     had_decided = cluster.sites[id].decision() is not none
+    spec earlier = round
+    spec previous = cluster.sites[id].state
     sent = cluster.time_out(id)
     round.record(cluster.sites[id], had_decided, sent)
+    prove cluster.sites[id].state == previous or round.shows_entering(id, cluster.sites[id].state)
+    prove every other: SiteId {
+      every act: Act {
+        other == id or round.shows(other, act) == earlier.shows(other, act)
+      }
+    }
   }
 
   round
