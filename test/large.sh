@@ -25,6 +25,11 @@ expect_line 'Result: sites 1-1001 committed.'
 "$PROGRAM" --prefer-commit "$votes" all:1 none 1-1000 > out
 expect_line 'Result: sites 1-1000 aborted; site 1001 undecided.'
 
+# If 500 of them missed the request to vote, the stand-in names them all.
+"$PROGRAM" --prefer-commit "$votes" 1,3-502:1 none 1,3-502:4 all > out
+grep -qF "site 1 proposed abort in attempt 2: every site backed it, but sites 2,503-1001 hadn't voted" out
+expect_line 'Result: sites 1-1001 aborted.'
+
 # Ten thousand stand-ins each crash just before they can decide.
 phases=$(for _ in $(seq 5000); do echo none 1,2:8 none 2,3:8; done)
 "$PROGRAM" --quiet yes,yes,yes all:3 $phases none all > out
