@@ -1,13 +1,7 @@
 # Notes
 
 ## Open questions about the spec
-- **Should `--prefer-commit` commit when a backer hasn't voted?** A site that missed the request to
-  vote can still back a candidate, and it reports no tentative state. The ticket's two conditions are
-  then met, but a commit would break rules 1 and 2 below: that site's vote may be no, and even if
-  it's yes, the site aborts as soon as it times out. So on just these runs the stand-in proposes
-  abort, in the usual words. To see one, run
-  `--prefer-commit yes,yes,no 1,2:1 none 1,2:4 all:2 1,2/3`, and again with `yes,yes,yes`. Saving the
-  second would need a change to the protocol, such as asking for the missing vote with the candidacy.
+None.
 
 ## Rules that must always hold
 A majority is any set of sites that holds more than half of the total weight, counting the weight of
@@ -29,15 +23,20 @@ sites that are down. These rules hold whatever the weights, with or without `--p
    was counting, including its streak.
 10. The rounds, the states and the `Result:` line that are printed are what the sites really did.
 11. An observer, which is a site of weight 0, never stands for election, and no site waits for it to.
+12. The reason printed for a proposal is the one that settled its direction.
+13. The sites that a proposal names as not having voted are exactly those that reported so for its
+    attempt, even if they're observers, or have gone down or aborted since.
 
 ## Other rules that a user would notice
 - Three kinds of site decide with no tentative state first: one that hasn't voted yes aborts, a
   coordinator that times out waiting for votes aborts, and a site that's told the outcome adopts it.
+  That's so with `--prefer-commit` too.
 - The coordinator is site 1, even if it's an observer. It votes, and its weight counts as any site's.
 - Voting isn't weighted: the coordinator needs a yes from every site.
 - A stand-in that hears of no attempt proposes abort. The one exception is with `--prefer-commit`: it
   proposes commit if it has every site's report for this attempt, its own and any observer's
-  included, and each of those sites had voted yes. It waits no longer for a missing report.
+  included, and each of those sites had voted yes. It waits no longer for a missing report, and
+  doesn't ask for a missing vote.
 - A report tells the candidate whether its sender has voted, but the line for backing doesn't show it.
 - There's no limit on the number of sites, and 1,000 is as many as are needed.
 - Observers aside, a site that's standing or proposing is left to finish. Otherwise the longest streak

@@ -22,6 +22,9 @@ In a round, each message in flight arrives or is lost. If there are none, the si
 interrupt a recovery at some point, run it once, and read that point's round from the output.
 `--quiet` leaves the rounds out.
 
+A reason for waiting is that site's own view, and no forecast. A site may be waiting for site 1 to
+stand, say, when site 1 has just restarted and never will.
+
 Here only the coordinator gets to tentative commit. The others start to abort, and are interrupted
 too. When sites 1 and 2 meet, they follow the later attempt:
 
@@ -102,6 +105,18 @@ and `--quiet`. Here the power fails before the votes are counted, and without th
     ...
     Result: sites 1-3 committed.
 
+If only the third condition fails, the stand-in proposes abort, and names every site that reported that
+it hadn't voted. It doesn't ask for their votes.
+
+    $ tmp/main --prefer-commit yes,yes,yes 1,2:1 none 1,2:4 all
+    ...
+      round 3  site 1 proposed abort in attempt 2: every site backed it, but site 3 hadn't voted
+    ...
+    Result: sites 1-3 aborted.
+
+If a report is missing and the others show no attempt, the reason is "a majority elected it, and
+reported no attempt", as it is without the option.
+
 ### Exit codes and size
 
 It exits with 0 whatever the sites decide, with 1 if its output can't be written, and with 2 for a
@@ -141,6 +156,9 @@ than half of the weight is claimed in src/tally.stet.
   reports that reached it while it stood.
 - If those reports show no attempt, it proposes abort, with one exception. With `--prefer-commit`, it
   proposes commit if every site has reported a yes vote.
+- It puts an abort down to missing votes exactly when it prefers commit, has every site's report, none
+  shows an attempt, and some site reported that it hadn't voted. It names just the sites that did.
+  The other reasons for a proposal, and how any of them is printed, are only tested.
 - An observer never stands for election, and no roll call nominates one.
 
 **Proved of the simulated network,** where timers are shared and slower than messages, for any number
@@ -164,6 +182,8 @@ The proofs say that a majority decides, but not that it ever commits. That's onl
 - All that's printed. On random command lines of up to seven sites, the output is read back, and each
   heading, round, state, reason and the `Result:` line is compared with what the sites did in a plain
   version of the network. Another test checks that the printed rounds lead to the printed states.
+  The reason for each stand-in's proposal is worked out from the reports that reached it, including on
+  runs in which several sites miss the vote.
 - The rest of the network: that every message that can arrive does, once, and the count of those that
   are lost. It's compared with that plain version on random runs.
 - A transaction with no failures commits if every vote is yes. `--prefer-commit` saves one if every
