@@ -1,33 +1,14 @@
-// These tests run the real main on a simulated machine.
+// Runs the real main on a simulated machine. The tests here are about the command line. Whole runs
+// are in src/runs/, where each file takes one subject, and says at its top which runs belong there.
 import server/scenarios { CommandResult, run_command }
 
 pub fn with_tool(scene: fn()) { scenarios.run(main, autostart: false, scene) }
 
-test "a majority finishes without the coordinator, and a minority says why it waits"
-    with scenarios {
-  expected = """
-    Votes: yes, yes, yes, yes, yes. Site 1 coordinates, and a majority is 3 of 5.
-
-    Phase 1: sites 1-5 together
-      site 1  voted yes  waiting for acknowledgments of commit in attempt 1 (has 0, needs 3)
-      site 2  voted yes  waiting for site 1's proposal in attempt 1
-      site 3  voted yes  waiting for site 1's proposal in attempt 1
-      site 4  voted yes  waiting for site 1's proposal in attempt 1
-      site 5  voted yes  waiting for site 1's proposal in attempt 1
-
-    Phase 2: site 2 alone; sites 3-5 together; site 1 down
-      site 1  voted yes  down
-      site 2  voted yes  waiting for a majority to answer its roll call (has 1, needs 3)
-      site 3  aborted    a majority acknowledged attempt 2
-      site 4  aborted    told by site 3
-      site 5  aborted    told by site 3
-
-    Result: sites 3-5 aborted; sites 1-2 undecided.
-
-    """
-  with_tool(() => {
-    expect run_command("-q yes,yes,yes,yes,yes all:2 2/3-5") == CommandResult { stdout: expected }
-  })
+// Expects a run to succeed, and to print exactly these lines. A `>` in place of a line's first
+// space isn't printed. It points the reader to a line that the run is about.
+pub fn expect_run(arguments: Str, lines: Str) {
+  stdout = lines.replace("\n>", "\n ") + "\n"
+  with_tool(() => { expect run_command(arguments) == CommandResult { stdout } })
 }
 
 // A command line, and a line that it prints.

@@ -2,62 +2,6 @@
 import server/scenarios { CommandResult, run_command }
 import ./main { with_tool }
 
-test "the heavier of two data centres carries on" with scenarios {
-  arguments = "--quiet --weights 2,1,1,1 yes,yes,yes,yes all:3 1,2/3,4"
-  expected = """
-    Votes: yes, yes, yes, yes. Weights: 2, 1, 1, 1. Site 1 coordinates, and a majority is weight 3 of 5.
-
-    Phase 1: sites 1-4 together
-      site 1  tentative commit (attempt 1)  waiting for acknowledgments of commit in attempt 1 (has weight 0, needs 3, lacks sites 1-4)
-      site 2  tentative commit (attempt 1)  waiting for site 1's decision in attempt 1
-      site 3  tentative commit (attempt 1)  waiting for site 1's decision in attempt 1
-      site 4  tentative commit (attempt 1)  waiting for site 1's decision in attempt 1
-
-    Phase 2: sites 1-2 together; sites 3-4 together
-      site 1  committed                     a majority acknowledged attempt 1
-      site 2  committed                     told by site 1
-      site 3  tentative commit (attempt 1)  waiting for a majority to answer its roll call (has weight 2, needs 3, lacks sites 1-2)
-      site 4  tentative commit (attempt 1)  waiting for a majority to answer its roll call (has weight 2, needs 3, lacks sites 1-2)
-
-    Result: sites 1-2 committed; sites 3-4 undecided.
-
-    """
-  with_tool(() => {
-    expect run_command(arguments) == CommandResult { stdout: expected }
-  })
-}
-
-test "one site that's a majority decides alone, and tells the others later" with scenarios {
-  arguments = "--quiet --weights 1,1,1,4 yes,yes,yes,yes all:2 1-3/4 all"
-  expected = """
-    Votes: yes, yes, yes, yes. Weights: 1, 1, 1, 4. Site 1 coordinates, and a majority is weight 4 of 7.
-
-    Phase 1: sites 1-4 together
-      site 1  voted yes  waiting for acknowledgments of commit in attempt 1 (has weight 0, needs 4, lacks sites 1-4)
-      site 2  voted yes  waiting for site 1's proposal in attempt 1
-      site 3  voted yes  waiting for site 1's proposal in attempt 1
-      site 4  voted yes  waiting for site 1's proposal in attempt 1
-
-    Phase 2: sites 1-3 together; site 4 alone
-      site 1  tentative commit (attempt 1)  waiting for a majority to answer its roll call (has weight 3, needs 4, lacks site 4)
-      site 2  tentative commit (attempt 1)  waiting for a majority to answer its roll call (has weight 3, needs 4, lacks site 4)
-      site 3  tentative commit (attempt 1)  waiting for a majority to answer its roll call (has weight 3, needs 4, lacks site 4)
-      site 4  aborted                       a majority acknowledged attempt 2
-
-    Phase 3: sites 1-4 together
-      site 1  aborted  told by site 4
-      site 2  aborted  told by site 4
-      site 3  aborted  told by site 4
-      site 4  aborted  a majority acknowledged attempt 2
-
-    Result: sites 1-4 aborted.
-
-    """
-  with_tool(() => {
-    expect run_command(arguments) == CommandResult { stdout: expected }
-  })
-}
-
 test "an observer coordinates and reports the latest attempt, but doesn't stand" with scenarios {
   arguments = "--weights 0,1,2 yes,yes,yes all:2 1/2/3:1 1,3"
   expected = """
@@ -106,49 +50,6 @@ test "an observer coordinates and reports the latest attempt, but doesn't stand"
       site 3  committed  a majority acknowledged attempt 2
 
     Result: sites 1,3 committed; site 2 undecided.
-
-    """
-  with_tool(() => {
-    expect run_command(arguments) == CommandResult { stdout: expected }
-  })
-}
-
-test "half of the weight waits, and no count lacks an observer" with scenarios {
-  arguments = "--quiet --weights 2,1,1,0 yes,yes,yes,yes all:3 1,4/2,3 all:3 1,3/2,4:2 1-2,4"
-  expected = """
-    Votes: yes, yes, yes, yes. Weights: 2, 1, 1, 0. Site 1 coordinates, and a majority is weight 3 of 4.
-
-    Phase 1: sites 1-4 together
-      site 1  tentative commit (attempt 1)  waiting for acknowledgments of commit in attempt 1 (has weight 0, needs 3, lacks sites 1-3)
-      site 2  tentative commit (attempt 1)  waiting for site 1's decision in attempt 1
-      site 3  tentative commit (attempt 1)  waiting for site 1's decision in attempt 1
-      site 4  tentative commit (attempt 1)  waiting for site 1's decision in attempt 1
-
-    Phase 2: sites 1,4 together; sites 2-3 together
-      site 1  tentative commit (attempt 1)  waiting for a majority to answer its roll call (has weight 2, needs 3, lacks sites 2-3)
-      site 2  tentative commit (attempt 1)  waiting for a majority to answer its roll call (has weight 2, needs 3, lacks site 1)
-      site 3  tentative commit (attempt 1)  waiting for a majority to answer its roll call (has weight 2, needs 3, lacks site 1)
-      site 4  tentative commit (attempt 1)  waiting for a majority to answer its roll call (has weight 2, needs 3, lacks sites 2-3)
-
-    Phase 3: sites 1-4 together
-      site 1  tentative commit (attempt 1)  heard a majority, and will stand when it times out
-      site 2  tentative commit (attempt 1)  waiting for site 1 to stand
-      site 3  tentative commit (attempt 1)  waiting for site 1 to stand
-      site 4  tentative commit (attempt 1)  waiting for site 1 to stand
-
-    Phase 4: sites 1,3 together; sites 2,4 together
-      site 1  tentative commit (attempt 1)  waiting to be elected for attempt 2 (has weight 0, needs 3, lacks sites 1-3)
-      site 2  tentative commit (attempt 1)  waiting for a majority to answer its roll call (has weight 0, needs 3, lacks sites 1-3)
-      site 3  tentative commit (attempt 1)  waiting for site 1's proposal in attempt 2
-      site 4  tentative commit (attempt 1)  waiting for a majority to answer its roll call (has weight 0, needs 3, lacks sites 1-3)
-
-    Phase 5: sites 1-2,4 together; site 3 down
-      site 1  committed                     a majority acknowledged attempt 3
-      site 2  committed                     told by site 1
-      site 3  tentative commit (attempt 1)  down
-      site 4  committed                     told by site 1
-
-    Result: sites 1-2,4 committed; site 3 undecided.
 
     """
   with_tool(() => {
@@ -211,24 +112,6 @@ test "the heaviest site stands on a tie, and a longer streak beats it" with scen
       site 4  committed  told by site 2
 
     Result: sites 1-4 committed.
-
-    """
-  with_tool(() => {
-    expect run_command(arguments) == CommandResult { stdout: expected }
-  })
-}
-
-test "an observer's vote of no aborts, whatever the others weigh" with scenarios {
-  arguments = "--quiet --weights 1000000,1,0 yes,yes,no"
-  expected = """
-    Votes: yes, yes, no. Weights: 1000000, 1, 0. Site 1 coordinates, and a majority is weight 500001 of 1000001.
-
-    Phase 1: sites 1-3 together
-      site 1  aborted  told by site 3
-      site 2  aborted  told by site 3
-      site 3  aborted  voted no
-
-    Result: sites 1-3 aborted.
 
     """
   with_tool(() => {
