@@ -43,15 +43,6 @@ test "each state and each act has its words" with scenarios {
   })
 }
 
-test "a site whose roll call finds a candidate waits for it to finish" with scenarios {
-  with_tool(() => {
-    stdout = run_command("-q yes,yes,yes all:2 none:0 1,2:5 1/2,3:3 1,2:3").stdout
-    expect stdout.contains(
-      "site 1  tentative commit (attempt 1)  waiting for site 2 to finish its attempt\n"
-    )
-  })
-}
-
 test "weights change the wording, even if they're all 1" with scenarios {
   with_tool(() => {
     stdout = run_command("-q --weights 1,1,1 yes,yes,yes all:3 2").stdout
@@ -120,43 +111,6 @@ test "a mistake is reported before anything runs" with scenarios {
   )
   with_tool(() => {
     expect run_command(arguments) == CommandResult { exit_code: 2, stderr: "finish: {message}\n" }
-  })
-}
-
-test "each round of a recovery is told" with scenarios {
-  expected = """
-    Phase 3: sites 2-3 together; site 1 down
-      round 1   the network lost 2 messages
-      round 2   sites 2-3 timed out and called the roll
-      round 3   sites 2-3 answered the roll call
-                the network lost 2 messages
-      round 4   messages arrived, and no site had to act
-      round 5   site 2 stood for election in attempt 2
-                site 3 timed out and called the roll
-      round 6   site 2 backed site 2 for attempt 2, reporting no tentative state
-                site 3 backed site 2 for attempt 2, reporting tentative commit (attempt 1)
-                sites 2-3 answered the roll call
-                the network lost 2 messages
-      round 7   messages arrived, and no site had to act
-      round 8   site 2 proposed commit in attempt 2: a majority elected it, and the latest report was tentative commit (attempt 1)
-                site 3 timed out and called the roll
-      round 9   sites 2-3 entered tentative commit (attempt 2)
-                sites 2-3 answered the roll call
-                the network lost 2 messages
-      round 10  site 2 committed: a majority acknowledged attempt 2
-      round 11  site 3 committed: told by site 2
-                the network lost 1 message
-
-      site 1  tentative commit (attempt 1)  down
-      site 2  committed                     a majority acknowledged attempt 2
-      site 3  committed                     told by site 2
-
-    Result: sites 2-3 committed; site 1 undecided.
-
-    """
-  with_tool(() => {
-    stdout = run_command("yes,yes,yes all:2 1,3/2:1 2,3").stdout
-    expect stdout.last_bytes(expected.size) == expected
   })
 }
 

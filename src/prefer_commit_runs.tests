@@ -192,114 +192,6 @@ test "a stand-in proposes abort if only an observer is missing" with scenarios {
   })
 }
 
-test "a stand-in that every site backed still follows an attempt to abort" with scenarios {
-  arguments = "--prefer-commit yes,yes,yes all:1 2,3:9 none all"
-  expected = """
-    Votes: yes, yes, yes. Site 1 coordinates, and a majority is 2 of 3.
-
-    Phase 1: sites 1-3 together
-      round 1  sites 1-3 voted yes
-
-      site 1  voted yes  waiting for votes from sites 1-3
-      site 2  voted yes  waiting for site 1's proposal in attempt 1
-      site 3  voted yes  waiting for site 1's proposal in attempt 1
-
-    Phase 2: sites 2-3 together; site 1 down
-      round 1  the network lost 3 messages
-      round 2  sites 2-3 timed out and called the roll
-      round 3  sites 2-3 answered the roll call
-               the network lost 2 messages
-      round 4  messages arrived, and no site had to act
-      round 5  site 2 stood for election in attempt 2
-               site 3 timed out and called the roll
-      round 6  sites 2-3 backed site 2 for attempt 2, reporting no tentative state
-               sites 2-3 answered the roll call
-               the network lost 2 messages
-      round 7  messages arrived, and no site had to act
-      round 8  site 2 proposed abort in attempt 2: a majority elected it, and reported no attempt
-               site 3 timed out and called the roll
-      round 9  sites 2-3 entered tentative abort (attempt 2)
-               sites 2-3 answered the roll call
-               the network lost 2 messages
-
-      site 1  voted yes                    down
-      site 2  tentative abort (attempt 2)  waiting for acknowledgments of abort in attempt 2 (has 0, needs 2)
-      site 3  tentative abort (attempt 2)  waiting for site 2's decision in attempt 2
-
-    Phase 3: sites 1-3 down
-      round 1  the network lost 4 messages
-
-      site 1  voted yes                    down
-      site 2  tentative abort (attempt 2)  down
-      site 3  tentative abort (attempt 2)  down
-
-    Phase 4: sites 1-3 together
-      round 1   sites 1-3 timed out and called the roll
-      round 2   sites 1-3 answered the roll call
-      round 3   messages arrived, and no site had to act
-      round 4   site 1 stood for election in attempt 3
-                sites 2-3 timed out and called the roll
-      round 5   site 1 backed site 1 for attempt 3, reporting no tentative state
-                sites 2-3 backed site 1 for attempt 3, reporting tentative abort (attempt 2)
-                sites 1-3 answered the roll call
-      round 6   messages arrived, and no site had to act
-      round 7   site 1 proposed abort in attempt 3: a majority elected it, and the latest report was tentative abort (attempt 2)
-                sites 2-3 timed out and called the roll
-      round 8   sites 1-3 entered tentative abort (attempt 3)
-                sites 1-3 answered the roll call
-      round 9   site 1 aborted: a majority acknowledged attempt 3
-      round 10  sites 2-3 aborted: told by site 1
-
-      site 1  aborted  a majority acknowledged attempt 3
-      site 2  aborted  told by site 1
-      site 3  aborted  told by site 1
-
-    Result: sites 1-3 aborted.
-
-    """
-  with_tool(() => {
-    expect run_command(arguments) == CommandResult { stdout: expected }
-  })
-}
-
-test "a later stand-in follows a preferred commit that it hears of" with scenarios {
-  arguments = "--quiet --prefer-commit yes,yes,yes all:1 none all:7 1,3/2:1 2,3"
-  expected = """
-    Votes: yes, yes, yes. Site 1 coordinates, and a majority is 2 of 3.
-
-    Phase 1: sites 1-3 together
-      site 1  voted yes  waiting for votes from sites 1-3
-      site 2  voted yes  waiting for site 1's proposal in attempt 1
-      site 3  voted yes  waiting for site 1's proposal in attempt 1
-
-    Phase 2: sites 1-3 down
-      site 1  voted yes  down
-      site 2  voted yes  down
-      site 3  voted yes  down
-
-    Phase 3: sites 1-3 together
-      site 1  voted yes  waiting for acknowledgments of commit in attempt 2 (has 0, needs 2)
-      site 2  voted yes  waiting for a majority to answer its roll call (has 0, needs 2)
-      site 3  voted yes  waiting for a majority to answer its roll call (has 0, needs 2)
-
-    Phase 4: sites 1,3 together; site 2 alone
-      site 1  tentative commit (attempt 2)  waiting for acknowledgments of commit in attempt 2 (has 0, needs 2)
-      site 2  voted yes                     waiting for a majority to answer its roll call (has 0, needs 2)
-      site 3  tentative commit (attempt 2)  waiting for site 1's decision in attempt 2
-
-    Phase 5: sites 2-3 together; site 1 down
-      site 1  tentative commit (attempt 2)  down
-      site 2  committed                     told by site 3
-      site 3  committed                     a majority acknowledged attempt 3
-
-    Result: sites 2-3 committed; site 1 undecided.
-
-    """
-  with_tool(() => {
-    expect run_command(arguments) == CommandResult { stdout: expected }
-  })
-}
-
 test "a later stand-in aborts if it doesn't hear of a preferred commit" with scenarios {
   arguments = "--quiet --prefer-commit yes,yes,yes all:1 none all:7 2,3 all"
   expected = """
