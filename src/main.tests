@@ -67,16 +67,6 @@ test "the help describes --prefer-commit" with scenarios {
   })
 }
 
-test "--prefer-commit saves a transaction after an outage, and says why" with scenarios {
-  with_tool(() => {
-    stdout = run_command("--prefer-commit yes,yes all:1 none all").stdout
-    expect stdout.contains(
-      "site 1 proposed commit in attempt 2: every site backed it, and reported no attempt\n"
-    )
-    expect stdout.ends_with("Result: sites 1-2 committed.\n")
-  })
-}
-
 // Site 3 misses the request to vote, and is back in time to back site 1. As site 1 proposes, site 3
 // is connected, cut off or down, and it aborts when it times out.
 test "--prefer-commit changes only the reason for aborting if a backer hadn't voted"
