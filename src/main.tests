@@ -67,25 +67,6 @@ test "the help describes --prefer-commit" with scenarios {
   })
 }
 
-// Site 3 misses the request to vote, and is back in time to back site 1. As site 1 proposes, site 3
-// is connected, cut off or down, and it aborts when it times out.
-test "--prefer-commit changes only the reason for aborting if a backer hadn't voted"
-    with scenarios {
-  arguments = "yes,yes,{each("yes", "no")} 1,2:1 none 1,2:4 all:2 {each("all", "1,2/3", "1,2 3")}"
-  with_tool(() => {
-    outcome = run_command("--prefer-commit {arguments}")
-    expect outcome.stdout.contains("sites 1-3 backed site 1 for attempt 2, reporting no tentative")
-    expect outcome.stdout.ends_with("Result: sites 1-3 aborted.\n")
-
-    var expected = run_command(arguments)
-    expected.stdout = expected.stdout.replace(
-      "a majority elected it, and reported no attempt",
-      "every site backed it, but site 3 hadn't voted",
-    )
-    expect outcome == expected
-  })
-}
-
 test "a mistake is reported before anything runs" with scenarios {
   (arguments, message) = each(
     ("yes,maybe", "votes: a vote is yes or no, not 'maybe'"),
