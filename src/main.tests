@@ -32,6 +32,7 @@ test "a mistake is reported before anything runs" {
     ("yes,maybe", "votes: a vote is yes or no, not 'maybe'"),
     ("yes,yes all 1/3", "phase 2: there's no site 3, since the votes are for sites 1 to 2"),
     ("yes,yes 1/1", "phase 1: site 1 is named twice"),
+    ("yes,yes,yes all 1-2/2-3", "phase 2: site 2 is named twice"),
     ("yes,yes a", "phase 1: expected a site such as 2 or a range such as 2-4, not 'a'"),
     ("yes,yes all:x", "phase 1: expected a number of rounds after the colon, not 'x'"),
     ("--weights 2,1 yes,yes,yes", "weights: expected 3 weights, one for each vote, but got 2"),
@@ -39,6 +40,7 @@ test "a mistake is reported before anything runs" {
     ("--weights 0,0,0 yes,yes,yes all", "weights: at least one site needs a weight above 0"),
     ("--weights -1,2 yes,yes", "weights: a weight is a whole number from 0 to 1000000, not '-1'"),
     ("--weights -q yes", "weights: a weight is a whole number from 0 to 1000000, not '-q'"),
+    ("--weights 1,x yes,maybe 9", "votes: a vote is yes or no, not 'maybe'"),
   )
   with_tool(() => {
     expect run_command(arguments) == CommandResult { exit_code: 2, stderr: "finish: {message}\n" }

@@ -98,3 +98,64 @@ test "a site whose roll call finds a candidate waits for it to finish" {
       """,
   )
 }
+
+test "a site that has just restarted is waited for, but falls behind and never stands" {
+  expect_run(
+    "yes,yes,yes all:2 3:1 2,3:1 all:2 all",
+    """
+      Votes: yes, yes, yes. Site 1 coordinates, and a majority is 2 of 3.
+
+      Phase 1: sites 1-3 together
+        round 1  sites 1-3 voted yes
+        round 2  site 1 proposed commit in attempt 1: every site voted yes
+
+        site 1  voted yes  waiting for acknowledgments of commit in attempt 1 (has 0, needs 2)
+        site 2  voted yes  waiting for site 1's proposal in attempt 1
+        site 3  voted yes  waiting for site 1's proposal in attempt 1
+
+      Phase 2: site 3 alone; sites 1-2 down
+        round 1  the network lost 3 messages
+
+        site 1  voted yes  down
+        site 2  voted yes  down
+        site 3  voted yes  waiting for site 1's proposal in attempt 1
+
+      Phase 3: sites 2-3 together; site 1 down
+        round 1  sites 2-3 timed out and called the roll
+
+        site 1  voted yes  down
+        site 2  voted yes  waiting for a majority to answer its roll call (has 0, needs 2)
+        site 3  voted yes  waiting for a majority to answer its roll call (has 0, needs 2)
+
+      Phase 4: sites 1-3 together
+        round 1  sites 1-3 answered the roll call
+        round 2  messages arrived, and no site had to act
+
+        site 1  voted yes  restarted, and waiting to time out
+      > site 2  voted yes  waiting for site 1 to stand
+      > site 3  voted yes  waiting for site 1 to stand
+
+      Phase 5: sites 1-3 together
+        round 1   sites 1-3 timed out and called the roll
+        round 2   sites 1-3 answered the roll call
+        round 3   messages arrived, and no site had to act
+        round 4   sites 1,3 timed out and called the roll
+      >           site 2 stood for election in attempt 2
+        round 5   sites 1-3 answered the roll call
+                  sites 1-3 backed site 2 for attempt 2, reporting no tentative state
+        round 6   messages arrived, and no site had to act
+        round 7   sites 1,3 timed out and called the roll
+                  site 2 proposed abort in attempt 2: a majority elected it, and reported no attempt
+        round 8   sites 1-3 answered the roll call
+                  sites 1-3 entered tentative abort (attempt 2)
+        round 9   site 2 aborted: a majority acknowledged attempt 2
+        round 10  sites 1,3 aborted: told by site 2
+
+        site 1  aborted  told by site 2
+        site 2  aborted  a majority acknowledged attempt 2
+        site 3  aborted  told by site 2
+
+      Result: sites 1-3 aborted.
+      """,
+  )
+}

@@ -57,6 +57,37 @@ test "the survivors commit if just one of them heard the coordinator's proposal"
   )
 }
 
+test "a tentative abort overrides a tentative commit from an earlier attempt" {
+  expect_run(
+    "--quiet yes,yes,yes all:2 1/2,3:9 1/2/3 1,2",
+    """
+      Votes: yes, yes, yes. Site 1 coordinates, and a majority is 2 of 3.
+
+      Phase 1: sites 1-3 together
+        site 1  voted yes  waiting for acknowledgments of commit in attempt 1 (has 0, needs 2)
+        site 2  voted yes  waiting for site 1's proposal in attempt 1
+        site 3  voted yes  waiting for site 1's proposal in attempt 1
+
+      Phase 2: site 1 alone; sites 2-3 together
+        site 1  tentative commit (attempt 1)  waiting for a majority to answer its roll call (has 0, needs 2)
+        site 2  voted yes                     waiting for acknowledgments of abort in attempt 2 (has 0, needs 2)
+        site 3  voted yes                     waiting for a majority to answer its roll call (has 0, needs 2)
+
+      Phase 3: site 1 alone; site 2 alone; site 3 alone
+      > site 1  tentative commit (attempt 1)  waiting for a majority to answer its roll call (has 1, needs 2)
+      > site 2  tentative abort (attempt 2)   waiting for a majority to answer its roll call (has 1, needs 2)
+        site 3  voted yes                     waiting for a majority to answer its roll call (has 1, needs 2)
+
+      Phase 4: sites 1-2 together; site 3 down
+      > site 1  aborted    a majority acknowledged attempt 3
+        site 2  aborted    told by site 1
+        site 3  voted yes  down
+
+      Result: sites 1-2 aborted; site 3 undecided.
+      """,
+  )
+}
+
 test "an observer coordinates and reports the latest attempt, but doesn't stand" {
   expect_run(
     "--weights 0,1,2 yes,yes,yes all:2 1/2/3:1 1,3",

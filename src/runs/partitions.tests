@@ -122,3 +122,45 @@ test "half of the weight waits, and no count lacks an observer" {
       """,
   )
 }
+
+test "a message that's sent during a partition arrives if that heals in the next round" {
+  expect_run(
+    "yes,yes,yes all:3 none 1/2/3:1 all:2",
+    """
+      Votes: yes, yes, yes. Site 1 coordinates, and a majority is 2 of 3.
+
+      Phase 1: sites 1-3 together
+        round 1  sites 1-3 voted yes
+        round 2  site 1 proposed commit in attempt 1: every site voted yes
+        round 3  sites 1-3 entered tentative commit (attempt 1)
+
+        site 1  tentative commit (attempt 1)  waiting for acknowledgments of commit in attempt 1 (has 0, needs 2)
+        site 2  tentative commit (attempt 1)  waiting for site 1's decision in attempt 1
+        site 3  tentative commit (attempt 1)  waiting for site 1's decision in attempt 1
+
+      Phase 2: sites 1-3 down
+        round 1  the network lost 3 messages
+
+        site 1  tentative commit (attempt 1)  down
+        site 2  tentative commit (attempt 1)  down
+        site 3  tentative commit (attempt 1)  down
+
+      Phase 3: site 1 alone; site 2 alone; site 3 alone
+      > round 1  sites 1-3 timed out and called the roll
+
+        site 1  tentative commit (attempt 1)  waiting for a majority to answer its roll call (has 0, needs 2)
+        site 2  tentative commit (attempt 1)  waiting for a majority to answer its roll call (has 0, needs 2)
+        site 3  tentative commit (attempt 1)  waiting for a majority to answer its roll call (has 0, needs 2)
+
+      Phase 4: sites 1-3 together
+      > round 1  sites 1-3 answered the roll call
+        round 2  messages arrived, and no site had to act
+
+        site 1  tentative commit (attempt 1)  heard a majority, and will stand when it times out
+        site 2  tentative commit (attempt 1)  waiting for site 1 to stand
+        site 3  tentative commit (attempt 1)  waiting for site 1 to stand
+
+      Result: sites 1-3 undecided.
+      """,
+  )
+}
