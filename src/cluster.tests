@@ -1,5 +1,5 @@
 import random
-import ./drawn { draw_majority, draw_weights }
+import ./drawn { Drawer, site_ids }
 import ./messages { Stamp }
 
 // Delivers the oldest message to those of these sites that it's for, and discards it.
@@ -20,11 +20,10 @@ test "with no failures, the transaction commits exactly when every vote is yes" 
   others: List<Vote>,
   seed: u32,
 ) {
-  var rng = random.new(seed)
+  var draw = Drawer(seed)
   votes = [first] + others
-  weights = each(Weights.equal(votes.size), Weights(draw_weights(edit rng, votes.size)))
-  var cluster = Cluster(votes, weights, each(Policy.all))
-  cluster.drain(cluster.ids())
+  var cluster = draw.cluster(votes)
+  cluster.drain(site_ids(votes.size))
   for site in cluster.sites {
     expect site.decision() == if votes.has(:no) { :abort } else { :commit }
   }
@@ -53,7 +52,7 @@ fn Cluster.suffer(edit self, mishap: Mishap) {
   count = @sites.size
   match mishap {
     :pass_on(missed) => if not @in_flight.is_empty() {
-      @pass_on(@ids().filter(id => not missed.first_items(2).has(u8(id))))
+      @pass_on(site_ids(count).filter(id => not missed.first_items(2).has(u8(id))))
     }
     :deliver_out_of_turn(position, to) => if not @in_flight.is_empty() {
       at = Int(position) % @in_flight.size
@@ -63,8 +62,6 @@ fn Cluster.suffer(edit self, mishap: Mishap) {
     :crash(id) => @crash(Int(id) % count)
   }
 }
-
-fn Cluster.ids(self) -> List<SiteId> { @sites.map(site => site.id) }
 
 fn random_mishap(edit rng: random.Rng) -> Mishap {
   match rng.below(20) {
@@ -78,33 +75,25 @@ fn random_mishap(edit rng: random.Rng) -> Mishap {
 test "after any loss, delay, repeat or crash, sites agree and a connected majority decides" (
   seed: u32,
 ) {
-  var rng = random.new(seed)
-  is_weighted = each(false, true)
-  policy = each(Policy.all)
+  var draw = Drawer(seed)
   for _ in 0..20 {
-    votes = List.filled_by(1 + rng.below(6), _ => if rng.below(30) == 0 { Vote.no } else { :yes })
-    weights = if is_weighted {
-      Weights(draw_weights(edit rng, votes.size))
-    } else {
-      Weights.equal(votes.size)
-    }
-
-    var cluster = Cluster(votes, weights, policy)
+    votes = draw.votes(most_sites: 6)
+    var cluster = draw.cluster(votes)
 
     // Most runs get past the voting, since otherwise nearly all would abort at once.
-    if rng.below(4) > 0 {
+    if draw.rng.below(4) > 0 {
       for _ in 0..=votes.size { cluster.suffer(:pass_on([])) }
     }
 
-    for _ in 0..rng.below(150) { cluster.suffer(random_mishap(edit rng)) }
+    for _ in 0..draw.rng.below(150) { cluster.suffer(random_mishap(edit draw.rng)) }
 
     // The survivors' timers run in any order, but slower than their messages. It can take two
     // timeouts to be done with a stale election, and then one each to call the roll, stand and
     // propose.
-    var survivors = draw_majority(edit rng, weights)
+    var survivors = draw.majority(cluster.weights)
     cluster.drain(survivors)
     for _ in 0..5 {
-      rng.shuffle(edit survivors)
+      draw.rng.shuffle(edit survivors)
       for id in survivors {
         _ = cluster.time_out(id)
         cluster.drain(survivors)
@@ -115,6 +104,6 @@ test "after any loss, delay, repeat or crash, sites agree and a connected majori
     decisions = Set.of(cluster.sites.filter_map(site => site.decision()))
     expect decisions.size == 1
     expect not (votes.has(:no) and decisions.has(:commit))
-    expect cluster.sites.all(site => weights.by_site[site.id] > 0 or site.last_stood == 1)
+    expect cluster.sites.all(site => cluster.weights.by_site[site.id] > 0 or site.last_stood == 1)
   }
 }

@@ -1,5 +1,4 @@
-import random
-import ./drawn { draw_majority, draw_run, draw_weights, outweigh_the_rest }
+import ./drawn { Drawer, outweigh_the_rest, site_ids }
 import ./plain { PlainNetwork }
 import ./site { Policy, State, Vote }
 import ./weights { Weight }
@@ -154,7 +153,7 @@ fn expect_settles(start: Cluster, groups: Str) {
   expect run_phase(edit cluster, phase(groups, 21)).size <= 20
   outcomes = decisions(cluster)
   for id, group in groups.bytes {
-    peers = cluster.sites.map(site => site.id).filter(peer => groups[peer] == group)
+    peers = site_ids(groups.size).filter(peer => groups[peer] == group)
     if group != '.' and outweigh_the_rest(peers, cluster.weights) {
       expect outcomes[id] is not none
     }
@@ -208,35 +207,27 @@ fn explore_three(
 }
 
 test "after random partitions of up to seven sites, they agree and a majority decides" (seed: u32) {
-  var rng = random.new(seed)
-  is_weighted = each(false, true)
-  policy = each(Policy.all)
+  var draw = Drawer(seed)
   for _ in 0..10 {
-    site_count = 1 + rng.below(7)
-    votes = List.filled_by(site_count, _ => if rng.below(30) == 0 { Vote.no } else { :yes })
-    weights = if is_weighted {
-      Weights(draw_weights(edit rng, site_count))
-    } else {
-      Weights.equal(site_count)
-    }
-
-    var cluster = Cluster(votes, weights, policy)
-    _ = run_phase(edit cluster, phase("a".repeat(site_count), rng.below(4)))
+    votes = draw.votes(most_sites: 7)
+    site_count = votes.size
+    var cluster = draw.cluster(votes)
+    _ = run_phase(edit cluster, phase("a".repeat(site_count), draw.rng.below(4)))
     for _ in 0..12 {
       groups =
-        List.filled_by(site_count, _ => ["a", "a", "a", "a", "b", "."][rng.below(6)]).join("")
+        List.filled_by(site_count, _ => ["a", "a", "a", "a", "b", "."][draw.rng.below(6)]).join("")
       expect_settles(cluster, groups)
       before = copy cluster
-      _ = run_phase(edit cluster, phase(groups, 1 + rng.below(8)))
+      _ = run_phase(edit cluster, phase(groups, 1 + draw.rng.below(8)))
       expect_safe(votes, before, cluster)
     }
   }
 }
 
 test "the network agrees with a plain version" (seed: u32) {
-  var rng = random.new(seed)
-  run = draw_run(edit rng, is_weighted: each(false, true), policy: each(Policy.all))
-  var cluster = Cluster(run.votes, run.weights(), run.policy)
+  var draw = Drawer(seed)
+  run = draw.run()
+  var cluster = run.start()
   var plain = PlainNetwork(run.votes, run.weights(), run.policy)
   for each_phase in run.phases {
     losses = run_phase(edit cluster, each_phase).map(round => Int(round.lost))
@@ -249,9 +240,9 @@ data WatchedRound { before: Cluster, group_of: List<Size?>, round: Round, after:
 
 // Draws a run, and plays it one round at a time.
 fn watch_rounds(seed: u32) -> List<WatchedRound> {
-  var rng = random.new(seed), watched = List<WatchedRound>()
-  run = draw_run(edit rng, is_weighted: each(false, true), policy: each(Policy.all))
-  var cluster = Cluster(run.votes, run.weights(), run.policy)
+  var draw = Drawer(seed), watched = List<WatchedRound>()
+  run = draw.run()
+  var cluster = run.start()
   for each_phase in run.phases {
     group_of = each_phase.group_of
     for _ in 0..(each_phase.max_rounds else 12) {
@@ -328,11 +319,11 @@ test "a site that's down does nothing, and forgets only what it was counting" (s
 }
 
 // Draws a phase of one round, in which these sites are a group and the others are anywhere else.
-fn around(edit rng: random.Rng, members: [SiteId], site_count: Size) -> Phase {
+fn around(edit draw: Drawer, members: [SiteId], site_count: Size) -> Phase {
   groups = List.filled_by(site_count, id => if members.has(id) {
     "a"
   } else {
-    ["b", "c", "."][rng.below(3)]
+    ["b", "c", "."][draw.rng.below(3)]
   })
 
   phase(groups.join(""), 1)
@@ -341,15 +332,15 @@ fn around(edit rng: random.Rng, members: [SiteId], site_count: Size) -> Phase {
 test "a majority that stays the same decides, while the other sites split, crash and return" (
   seed: u32,
 ) {
-  var rng = random.new(seed)
-  run = draw_run(edit rng, is_weighted: each(false, true), policy: each(Policy.all))
-  var cluster = Cluster(run.votes, run.weights(), run.policy)
+  var draw = Drawer(seed)
+  run = draw.run()
+  var cluster = run.start()
   for each_phase in run.phases { _ = run_phase(edit cluster, each_phase) }
 
   site_count = run.votes.size
-  members = draw_majority(edit rng, cluster.weights)
+  members = draw.majority(cluster.weights)
   for _ in 0..37 {
-    _ = run_phase(edit cluster, around(edit rng, members, site_count))
+    _ = run_phase(edit cluster, around(edit draw, members, site_count))
   }
 
   expect members.all(id => cluster.sites[id].decision() is not none)
@@ -408,17 +399,16 @@ fn expect_cannot_be_held_up(start: Cluster, members: [SiteId]) {
 test "whatever came before, and whatever one other site does, a connected majority decides" (
   seed: u32,
 ) {
-  var rng = random.new(seed)
-  run = draw_run(edit rng, is_weighted: each(false, true), policy: each(Policy.all))
-  site_count = run.votes.size
-  ids = List.filled_by(site_count, id => SiteId(id))
+  var draw = Drawer(seed)
+  run = draw.run()
+  ids = site_ids(run.votes.size)
   all_but_one = ids.map(other => ids.filter(id => id != other))
   majorities = all_but_one.filter(members => outweigh_the_rest(members, run.weights()))
   if majorities.is_empty() { return }
-  var cluster = Cluster(run.votes, run.weights(), run.policy)
+  var cluster = run.start()
   for each_phase in run.phases {
     _ = run_phase(edit cluster, each_phase)
-    expect_cannot_be_held_up(cluster, majorities[rng.below(majorities.size)])
+    expect_cannot_be_held_up(cluster, majorities[draw.rng.below(majorities.size)])
   }
 }
 
@@ -426,7 +416,7 @@ test "two sites can't hold up the other three by taking turns" {
   first = each(0..4)
   second = each(first + 1..5)
   cluster = all_yes(5, [phase("aaaaa", 3), phase(".....")])
-  members = cluster.sites.map(site => site.id).filter(id => id != first and id != second)
+  members = site_ids(5).filter(id => id != first and id != second)
   expect_cannot_be_held_up(cluster, members)
 }
 
@@ -438,20 +428,20 @@ test "two sites can't hold up a majority by being heavier, or by being observers
 }
 
 test "a bare majority of up to seven sites decides, while the others repeat any moves" (seed: u32) {
-  var rng = random.new(seed)
-  run = draw_run(edit rng, is_weighted: each(false, true), policy: each(Policy.all))
-  var start = Cluster(run.votes, run.weights(), run.policy)
-  for each_phase in run.phases.first_items(1 + rng.below(4)) {
+  var draw = Drawer(seed)
+  run = draw.run()
+  var start = run.start()
+  for each_phase in run.phases.first_items(1 + draw.rng.below(4)) {
     _ = run_phase(edit start, each_phase)
   }
 
   site_count = run.votes.size
-  members = draw_majority(edit rng, start.weights)
+  members = draw.majority(start.weights)
   moves = moves_around(members, site_count)
   for _ in 0..20 {
     // The others have to be there for much of the time, or they're never chosen to stand.
-    cycle = [phase("a".repeat(site_count), 1 + rng.below(8))]
-      + List.filled_by(1 + rng.below(3), _ => moves[rng.below(moves.size)])
+    cycle = [phase("a".repeat(site_count), 1 + draw.rng.below(8))]
+      + List.filled_by(1 + draw.rng.below(3), _ => moves[draw.rng.below(moves.size)])
     var cluster = copy start
     for _ in 0..patience {
       for move in cycle { _ = run_phase(edit cluster, move) }

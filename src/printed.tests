@@ -1,8 +1,7 @@
 // Runs the real main on drawn command lines, and holds all that it prints to what the sites did in
 // the plain network. The words are written out again here, so that a slip in report.stet shows.
-import random
 import server/scenarios { run_command }
-import ./drawn { Run, draw_missed_votes, draw_run, groups_in, outweigh_the_rest }
+import ./drawn { Drawer, Run, groups_in, outweigh_the_rest, site_numbers }
 import ./main { with_tool }
 import ./messages { Attempt, Report, Stamp }
 import ./network { Phase }
@@ -21,21 +20,17 @@ fn print(arguments: Str) -> Transcript {
 
 test "the states, the rounds and the result that are printed are what the sites did" (seed: u32)
     with scenarios {
-  var rng = random.new(seed)
-  is_weighted = each(false, true)
-  policy = each(Policy.all)
-  with_tool(() => for _ in 0..5 { expect_faithful(draw_run(edit rng, is_weighted, policy)) })
+  var draw = Drawer(seed)
+  with_tool(() => for _ in 0..5 { expect_faithful(draw.run()) })
 }
 
 // Few drawn runs elect a stand-in while a site has yet to vote.
 test "each proposal gives the reason that settled it, whichever sites hadn't voted" (seed: u32)
     with scenarios {
-  var rng = random.new(seed)
-  is_weighted = each(false, true)
-  policy = each(Policy.all)
+  var draw = Drawer(seed)
   with_tool(
     () => for _ in 0..3 {
-      run = draw_missed_votes(edit rng, is_weighted, policy)
+      run = draw.run_with_missed_votes()
       expect_faithful(run)
       expect_coherent(run)
     }
@@ -153,8 +148,7 @@ fn proposal_words(attempt: Attempt, reports: [Report?], policy: Policy) -> Text 
     return "proposed abort in attempt {attempt}: a majority elected it, and reported no attempt"
   }
 
-  numbers = List.filled_by(reports.size, id => Int(id) + 1)
-  nonvoters = numbers.filter(site => reports[site - 1] is some(:not_voted))
+  nonvoters = site_numbers(reports.size).filter(site => reports[site - 1] is some(:not_voted))
   if nonvoters.is_empty() {
     "proposed commit in attempt {attempt}: every site backed it, and reported no attempt"
   } else {
@@ -236,8 +230,7 @@ fn is_majority(sites: [Int], run: Run) -> Bool {
 }
 
 fn numbers_in(tally: Tally, has_answered: Bool) -> List<Int> {
-  numbers = List.filled_by(tally.answered.size, id => Int(id) + 1)
-  numbers.filter(site => tally.answered[site - 1] == has_answered)
+  site_numbers(tally.answered.size).filter(site => tally.answered[site - 1] == has_answered)
 }
 
 fn site_words(sites: [Int]) -> Text {
@@ -255,10 +248,8 @@ fn site_words(sites: [Int]) -> Text {
 
 test "the printed rounds lead to the printed states, and bear out their reasons" (seed: u32)
     with scenarios {
-  var rng = random.new(seed)
-  is_weighted = each(false, true)
-  policy = each(Policy.all)
-  with_tool(() => for _ in 0..5 { expect_coherent(draw_run(edit rng, is_weighted, policy)) })
+  var draw = Drawer(seed)
+  with_tool(() => for _ in 0..5 { expect_coherent(draw.run()) })
 }
 
 // Few drawn runs split the sites during the voting, when some give up while others call the roll.
@@ -328,8 +319,7 @@ fn expect_borne_out(words: Str, story: [Said], run: Run) {
       expect story.count(said => said.words.ends_with(backing)) == run.votes.size
 
       voters = sites_that(story, "voted yes")
-      numbers = List.filled_by(run.votes.size, id => Int(id) + 1)
-      nonvoters = numbers.filter(site => not voters.has(site))
+      nonvoters = site_numbers(run.votes.size).filter(site => not voters.has(site))
       expect (direction == "commit") == nonvoters.is_empty()
       if direction == "abort" {
         expect words.ends_with("but {site_words(nonvoters)} hadn't voted")
