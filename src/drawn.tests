@@ -168,7 +168,9 @@ pub fn Run.arguments(self) -> Text {
 
 // The running sites of each group, numbered from 1. The group with the lowest site is first.
 pub fn groups_in(phase: Phase) -> List<List<Int>> {
-  numbers = site_numbers(phase.group_of.size)
-  groups = [0, 1, 2].map(group => numbers.filter(number => phase.group_of[number - 1] == group))
-  groups.filter(group => not group.is_empty()).sorted()
+  running = site_numbers(phase.group_of.size).filter(site => phase.group_of[site - 1] is not none)
+  running.group_by(site => phase.group_of[site - 1]).values().sorted()
 }
+
+expect groups_in(Phase { group_of: [7, 0, none, 1, 2, 7], max_rounds: none })
+  == [[1, 6], [2], [4], [5]]
