@@ -1,5 +1,5 @@
 import random
-import ./drawn { Drawer, site_ids }
+import ./support/drawn { Drawer, site_ids }
 import ./messages { Stamp }
 
 // Delivers the oldest message to those of these sites that it's for, and discards it.

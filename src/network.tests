@@ -1,5 +1,5 @@
-import ./drawn { Drawer, outweigh_the_rest, site_ids }
-import ./plain { PlainNetwork }
+import ./support/drawn { Drawer, outweigh_the_rest, site_ids }
+import ./support/plain { PlainNetwork }
 import ./site { Policy, State, Vote }
 import ./weights { Weight }
 

@@ -1,14 +1,14 @@
 // Runs the real main on drawn command lines, and holds all that it prints to what the sites did in
 // the plain network. The words are written out again here, so that a slip in report.stet shows.
 import server/scenarios { run_command }
-import ./drawn { Drawer, Run, groups_in, outweigh_the_rest, site_numbers }
+import ./support/drawn { Drawer, Run, groups_in, outweigh_the_rest, site_numbers }
 import ./main { with_tool }
 import ./messages { Attempt, Report, Stamp }
 import ./network { Phase }
-import ./plain { Event, PlainNetwork, PlainRound }
+import ./support/plain { Event, PlainNetwork, PlainRound }
 import ./site { Policy, Site }
 import ./tally { Tally }
-import ./transcript {
+import ./support/transcript {
   PrintedRound, PrintedSite, Said, Transcript, number, read_sentence, read_transcript,
 }
 

@@ -1,11 +1,11 @@
 // Draws votes, weights and phases for tests. Most phases are short and have a large group, so that
 // recoveries get under way and are interrupted at every stage.
 import random
-import ./cluster { Cluster }
-import ./network { Phase }
-import ./site { Policy, Vote }
-import ./tally { SiteId }
-import ./weights { Weight, Weights }
+import ../cluster { Cluster }
+import ../network { Phase }
+import ../site { Policy, Vote }
+import ../tally { SiteId }
+import ../weights { Weight, Weights }
 
 // `given_weights` is none for a run without --weights.
 pub data Run {

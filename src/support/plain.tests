@@ -1,10 +1,10 @@
 // A plain version of the network, written from NOTES.md. It drives the real sites, but shares no
 // code with cluster.stet or network.stet, and it keeps a full record of what each site did.
-import ./messages { Attempt, Message, Report }
-import ./network { Phase }
-import ./site { Policy, Site, Vote, vote_request }
-import ./tally { SiteId }
-import ./weights { Weights }
+import ../messages { Attempt, Message, Report }
+import ../network { Phase }
+import ../site { Policy, Site, Vote, vote_request }
+import ../tally { SiteId }
+import ../weights { Weights }
 
 // A site heard a message or timed out.
 pub data Event { before: Site, after: Site, sent: Message? }
