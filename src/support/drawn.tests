@@ -22,6 +22,11 @@ pub fn Run.weights(self) -> Weights {
 // The sites before the first phase.
 pub fn Run.start(self) -> Cluster { Cluster(@votes, @weights(), @policy) }
 
+// Whether the sites with these numbers, from 1, are a majority.
+pub fn Run.is_majority(self, sites: [Int]) -> Bool {
+  outweigh_the_rest(sites.map(site => Size(site - 1)), @weights())
+}
+
 pub type Drawer { pub rng: random.Rng, is_weighted: Bool, policy: Policy }
 
 // A test that calls this runs with and without weights, and under each policy.

@@ -1,4 +1,5 @@
 // Reads the command's output back, as a user would. Every line has to be understood.
+import server/scenarios { run_command }
 
 pub data Transcript { introduction: Text, phases: List<PrintedPhase>, result: List<Said> }
 
@@ -16,7 +17,14 @@ pub data PrintedSite { state: Text, reason: Text }
 // What's said of one site. Sites are numbered from 1.
 pub data Said { site: Int, words: Text }
 
-pub fn read_transcript(output: Str) -> Transcript {
+// Runs the command, which has to succeed, and reads what it printed.
+pub fn transcript_of(arguments: Str) -> Transcript {
+  outcome = run_command(arguments)
+  expect outcome.exit_code == 0 and outcome.stderr == ""
+  read_transcript(outcome.stdout)
+}
+
+fn read_transcript(output: Str) -> Transcript {
   lines = output.lines().filter(line => not line.is_empty())
   var phases = List<PrintedPhase>()
   for line in lines[1..lines.size - 1] {
@@ -68,6 +76,21 @@ pub fn read_sentence(sentence: Str) -> List<Said> {
 
   if noun != if said.size == 1 { "site" } else { "sites" } { panic("wrong noun in '{sentence}'") }
   said
+}
+
+// Names sites as a sentence should, given their numbers in order. It's kept apart from report.stet,
+// so that a slip there shows.
+pub fn site_words(sites: [Int]) -> Text {
+  var words: Text = if sites.size == 1 { "site " } else { "sites " }
+  for site in sites {
+    if not sites.has(site - 1) {
+      words.add(if site == sites[0] { "{site}" } else { ",{site}" })
+    } else if not sites.has(site + 1) {
+      words.add("-{site}")
+    }
+  }
+
+  words
 }
 
 pub fn number(digits: Str) -> Int { digits.to_int() else panic("'{digits}' isn't a number") }

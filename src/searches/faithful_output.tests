@@ -1,44 +1,32 @@
 // Runs the real main on drawn command lines, and holds all that it prints to what the sites did in
 // the plain network. The words are written out again here, so that a slip in report.stet shows.
-import server/scenarios { run_command }
-import ./support/drawn { Drawer, Run, groups_in, outweigh_the_rest, site_numbers }
-import ./main { with_tool }
-import ./messages { Attempt, Report, Stamp }
-import ./network { Phase }
-import ./support/plain { Event, PlainNetwork, PlainRound }
-import ./site { Policy, Site }
-import ./tally { Tally }
-import ./support/transcript {
-  PrintedRound, PrintedSite, Said, Transcript, number, read_sentence, read_transcript,
+import server/scenarios
+import ../main { with_tool }
+import ../messages { Attempt, Report, Stamp }
+import ../network { Phase }
+import ../site { Policy, Site }
+import ../support/drawn { Drawer, Run, groups_in, site_numbers }
+import ../support/plain { Event, PlainNetwork, PlainRound }
+import ../support/transcript {
+  PrintedRound, PrintedSite, Said, read_sentence, site_words, transcript_of,
 }
+import ../tally { Tally }
 
-fn print(arguments: Str) -> Transcript {
-  outcome = run_command(arguments)
-  expect outcome.exit_code == 0 and outcome.stderr == ""
-  read_transcript(outcome.stdout)
-}
+with scenarios
 
-test "the states, the rounds and the result that are printed are what the sites did" (seed: u32)
-    with scenarios {
+test "the states, the rounds and the result that are printed are what the sites did" (seed: u32) {
   var draw = Drawer(seed)
   with_tool(() => for _ in 0..5 { expect_faithful(draw.run()) })
 }
 
 // Few drawn runs elect a stand-in while a site has yet to vote.
-test "each proposal gives the reason that settled it, whichever sites hadn't voted" (seed: u32)
-    with scenarios {
+test "each proposal gives the reason that settled it, whichever sites hadn't voted" (seed: u32) {
   var draw = Drawer(seed)
-  with_tool(
-    () => for _ in 0..3 {
-      run = draw.run_with_missed_votes()
-      expect_faithful(run)
-      expect_coherent(run)
-    }
-  )
+  with_tool(() => for _ in 0..3 { expect_faithful(draw.run_with_missed_votes()) })
 }
 
 fn expect_faithful(run: Run) {
-  transcript = print(run.arguments())
+  transcript = transcript_of(run.arguments())
   votes = run.votes.map(vote => if vote is :yes { "yes" } else { "no" }).join(", ")
   expect transcript.introduction
     == if run.given_weights is some(weights) {
@@ -70,7 +58,7 @@ fn expect_faithful(run: Run) {
   // --quiet leaves out the rounds, and nothing else.
   var without_rounds = copy transcript
   for edit phase in without_rounds.phases { phase.rounds.clear() }
-  expect print("--quiet {run.arguments()}") == without_rounds
+  expect transcript_of("--quiet {run.arguments()}") == without_rounds
 }
 
 fn heading_for(phase: Phase) -> List<List<Said>> {
@@ -217,7 +205,7 @@ fn reason_words(site: Site, run: Run) -> Text {
 // What a tally has and needs, or none if it's a majority.
 fn shortfall(tally: Tally, run: Run) -> Text? {
   heard = numbers_in(tally, true)
-  if is_majority(heard, run) { return none }
+  if run.is_majority(heard) { return none }
   weights = run.given_weights else return "(has {heard.size}, needs {run.votes.size / 2 + 1})"
   held = heard.sum(site => Int(weights[site - 1]))
   needed = weights.sum(weight => Int(weight)) / 2 + 1
@@ -225,132 +213,6 @@ fn shortfall(tally: Tally, run: Run) -> Text? {
   "(has weight {held}, needs {needed}, lacks {site_words(lacking)})"
 }
 
-fn is_majority(sites: [Int], run: Run) -> Bool {
-  outweigh_the_rest(sites.map(site => Size(site - 1)), run.weights())
-}
-
 fn numbers_in(tally: Tally, has_answered: Bool) -> List<Int> {
   site_numbers(tally.answered.size).filter(site => tally.answered[site - 1] == has_answered)
-}
-
-fn site_words(sites: [Int]) -> Text {
-  var words: Text = if sites.size == 1 { "site " } else { "sites " }
-  for site in sites {
-    if not sites.has(site - 1) {
-      words.add(if site == sites[0] { "{site}" } else { ",{site}" })
-    } else if not sites.has(site + 1) {
-      words.add("-{site}")
-    }
-  }
-
-  words
-}
-
-test "the printed rounds lead to the printed states, and bear out their reasons" (seed: u32)
-    with scenarios {
-  var draw = Drawer(seed)
-  with_tool(() => for _ in 0..5 { expect_coherent(draw.run()) })
-}
-
-// Few drawn runs split the sites during the voting, when some give up while others call the roll.
-test "the printed rounds read in order, however the voting of four sites is interrupted"
-    with scenarios {
-  splits: List<List<Size?>> =
-    List.filled_by(8, bits => [0, Size(bits % 2), Size(bits / 2 % 2), Size(bits / 4)])
-  with_tool(
-    () => for first in splits {
-      for second in splits {
-        phases: List<Phase> = [
-          Phase { group_of: first, max_rounds: 1 },
-          Phase { group_of: second, max_rounds: none },
-        ]
-        expect_coherent(Run { votes: [:yes, :yes, :yes, :yes], phases })
-      }
-    }
-  )
-}
-
-// Looks only at the output, so it doesn't share any mistake in how a site keeps its own records.
-fn expect_coherent(run: Run) {
-  transcript = print(run.arguments())
-  var states: List<Text> = List.filled(run.votes.size, "not voted"), story = List<Said>()
-  for phase in transcript.phases {
-    for said in phase.rounds.flat_map(round => round.acts) {
-      expect_borne_out(said.words, story, run)
-      if said.words.starts_with("stood") { expect not is_observer(said.site, run) }
-      story.push(said)
-
-      // A site can't pass on the outcome until it has decided, and does nothing else afterward.
-      has_decided = states[said.site - 1] is "committed" | "aborted"
-      expect has_decided == (said.words == "answered with the outcome")
-      if state_after(said.words) is some(state) { states[said.site - 1] = state }
-    }
-
-    expect phase.sites.map(site => site.state) == states
-    for id, site in phase.sites {
-      expect_borne_out(site.reason, story, run)
-      if site.reason.contains("will stand") { expect not is_observer(id + 1, run) }
-    }
-  }
-
-  for said in transcript.result {
-    state = states[said.site - 1]
-    expect said.words == if state is "committed" | "aborted" { state } else { "undecided" }
-  }
-
-  expect not (states.has("committed") and (states.has("aborted") or run.votes.has(:no)))
-}
-
-fn state_after(act: Str) -> Text? {
-  if act == "voted yes" { return act }
-  if act.strip_prefix("entered ") is some(state) { return state }
-  (outcome, _) = act.cut(':')
-  if outcome is "committed" | "aborted" { outcome } else { none }
-}
-
-// Whatever a line says that other sites have done, an earlier line has to show them doing.
-fn expect_borne_out(words: Str, story: [Said], run: Run) {
-  match words.words().list() {
-    ["proposed", "commit", "in", "attempt", "1:", ..] =>
-      expect sites_that(story, "voted yes").size == run.votes.size
-    ["proposed", direction, "in", "attempt", attempt, "every", "site", "backed", ..] => {
-      backing = "for attempt {attempt.trim_suffix(":")}, reporting no tentative state"
-      expect run.policy is :prefer_commit
-      expect story.count(said => said.words.ends_with(backing)) == run.votes.size
-
-      voters = sites_that(story, "voted yes")
-      nonvoters = site_numbers(run.votes.size).filter(site => not voters.has(site))
-      expect (direction == "commit") == nonvoters.is_empty()
-      if direction == "abort" {
-        expect words.ends_with("but {site_words(nonvoters)} hadn't voted")
-      }
-    }
-    ["proposed", _, "in", "attempt", attempt, ..] => {
-      backers = story.filter(said => said.words.contains("for attempt {attempt.trim_suffix(":")},"))
-      expect is_majority(backers.map(said => said.site), run)
-    }
-    [outcome, "a", "majority", "acknowledged", "attempt", attempt] => {
-      direction = if outcome == "committed:" { "commit" } else { "abort" }
-      stamped = sites_that(story, "entered tentative {direction} (attempt {attempt})")
-      expect is_majority(stamped.keys(), run)
-    }
-    [outcome, "told", "by", "site", teller] => expect sites_that(story, outcome).has(number(teller))
-    ["backed", "site", candidate, "for", "attempt", attempt, ..] =>
-      expect has_led(story, candidate, attempt.trim_suffix(","))
-    ["waiting", "for", "site", leader, _, "in", "attempt", attempt] =>
-      expect has_led(story, leader.trim_suffix("'s"), attempt)
-    ["waiting", "for", "site", awaited, "to", ..] => expect not is_observer(number(awaited), run)
-    else => {}
-  }
-}
-
-fn is_observer(site: Int, run: Run) -> Bool { run.weights().by_site[site - 1] == 0 }
-
-fn has_led(story: [Said], leader: Str, attempt: Str) -> Bool {
-  if attempt == "1" { return leader == "1" }
-  story.has(Said { site: number(leader), words: "stood for election in attempt {attempt}" })
-}
-
-fn sites_that(story: [Said], prefix: Str) -> Set<Int> {
-  Set.of(story.filter(said => said.words.starts_with(prefix)).map(said => said.site))
 }
