@@ -3,7 +3,8 @@ import ../cluster { Cluster }
 import ../messages { Direction }
 import ../network { Phase, run_phase }
 import ../site { Vote }
-import ../weights { Weight, Weights }
+import ../weights { Weight }
+import ./drawn { Run }
 
 // Each character is a site's group, or a dot if the site is down.
 pub fn phase(groups: Str, max_rounds: Size? = none) -> Phase {
@@ -20,8 +21,12 @@ pub fn all_yes(site_count: Size, phases: [Phase]) -> Cluster {
 
 // The same, with these weights.
 pub fn weighted(weights: [Weight], phases: [Phase]) -> Cluster {
-  var cluster = Cluster(List.filled(weights.size, Vote.yes), Weights(weights))
-  play(edit cluster, phases)
+  after_phases(Run { votes: List.filled(weights.size, Vote.yes), phases, given_weights: weights })
+}
+
+pub fn after_phases(run: Run) -> Cluster {
+  var cluster = run.start()
+  play(edit cluster, run.phases)
   cluster
 }
 
