@@ -5,7 +5,8 @@ import cli
 import io
 import system
 import ./cluster { Cluster }
-import ./network { Phase, run_phase }
+import ./network { run_phase }
+import ./phases { Phase }
 import ./report { Wording }
 import ./scenario
 import ./site { Policy, Vote }

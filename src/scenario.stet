@@ -1,5 +1,5 @@
 // Reads the votes, the weights and the phases that the user typed.
-import ./network { Phase }
+import ./phases { Phase }
 import ./site { Vote }
 import ./tally { SiteId }
 import ./weights { Weight, Weights, max_weight }

@@ -16,7 +16,7 @@
 //   8. The rest of its group call the roll, and are told the outcome.
 import ../cluster { Cluster }
 import ../messages { Body, Message }
-import ../network { Phase }
+import ../phases { Phase }
 import ../safety/conduct { with_response }
 import ../site { Site }
 import ../tally { Tally }

@@ -1,5 +1,5 @@
 // Facts about the groups of a partition. Nothing here is compiled.
-import ../network { Phase }
+import ../phases { Phase }
 import ../site { Site }
 import ../tally { Tally }
 import ../weights { Weights, heavy_sets_overlap }

@@ -2,7 +2,7 @@
 // output, so it doesn't share any mistake in how a site keeps its own records.
 import server/scenarios
 import ../main { with_tool }
-import ../network { Phase }
+import ../phases { Phase }
 import ../support/drawn { Drawer, Run, site_numbers }
 import ../support/transcript { Said, number, site_words, transcript_of }
 

@@ -3,7 +3,7 @@
 import server/scenarios
 import ../main { with_tool }
 import ../messages { Attempt, Report, Stamp }
-import ../network { Phase }
+import ../phases { Phase }
 import ../site { Policy, Site }
 import ../support/drawn { Drawer, Run, groups_in, site_numbers }
 import ../support/plain { Event, PlainNetwork, PlainRound }

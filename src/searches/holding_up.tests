@@ -1,7 +1,8 @@
 // Tries to keep a connected majority from deciding, by having the other sites come and go.
 import ../cluster { Cluster }
 import ../messages { Message }
-import ../network { Phase, run_phase }
+import ../network { run_phase }
+import ../phases { Phase }
 import ../site { Site }
 import ../support/clusters { after_phases, all_yes, decisions, phase, play, weighted }
 import ../support/drawn { Drawer, outweigh_the_rest, site_ids }

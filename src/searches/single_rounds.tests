@@ -1,6 +1,7 @@
 // Holds the rounds of drawn runs to the network's rules.
 import ../cluster { Cluster }
-import ../network { Phase, Round, run_phase }
+import ../network { Round, run_phase }
+import ../phases { Phase }
 import ../site { Site }
 import ../support/clusters { phase }
 import ../support/drawn { Drawer }

@@ -1,7 +1,8 @@
 // Short ways to write a phase, and to put a cluster through some.
 import ../cluster { Cluster }
 import ../messages { Direction }
-import ../network { Phase, run_phase }
+import ../network { run_phase }
+import ../phases { Phase }
 import ../site { Vote }
 import ../weights { Weight }
 import ./drawn { Run }

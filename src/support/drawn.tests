@@ -2,7 +2,7 @@
 // recoveries get under way and are interrupted at every stage.
 import random
 import ../cluster { Cluster }
-import ../network { Phase }
+import ../phases { Phase }
 import ../site { Policy, Vote }
 import ../tally { SiteId }
 import ../weights { Weight, Weights }

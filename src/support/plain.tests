@@ -1,7 +1,7 @@
 // A plain version of the network, written from NOTES.md. It drives the real sites, but shares no
 // code with cluster.stet or network.stet, and it keeps a full record of what each site did.
 import ../messages { Attempt, Message, Report }
-import ../network { Phase }
+import ../phases { Phase }
 import ../site { Policy, Site, Vote, vote_request }
 import ../tally { SiteId }
 import ../weights { Weights }
