@@ -1,66 +1,13 @@
 // The simulated network. It runs in rounds: either every message in flight arrives or is lost, or,
 // if there are none, every running site times out. So timers are slower than messages.
 import ./cluster { Cluster }
-import ./messages { Attempt, Direction, Message, Stamp }
+import ./messages { Message }
 import ./phases { Phase }
 import ./progress/course { Stage, between_rounds, have_timed_out, most_timeouts }
 import ./progress/polls { lifetime }
-import ./site { Basis, Grounds, Site, State, attempt_after, streak_after }
+import ./rounds { Act, Round, is_true_history }
+import ./site { Site, attempt_after, streak_after }
 import ./tally { SiteId }
-
-// Something that a site did.
-pub type Act =
-  | voted_yes
-  | called_roll
-  | answered_roll
-  | stood(Attempt)
-  | backed(candidate: SiteId, Attempt, reported: Stamp?)
-  | proposed(Stamp, Basis)
-  | stamped(Stamp)
-  | decided(Direction, Grounds)
-  | repeated_outcome
-
-pub data Round {
-  acts: Map<Act, Set<SiteId>> = Map(),
-  lost: Size = 0,  // A message counts once for each recipient that it missed.
-}
-
-spec fn Round.shows(self, id: SiteId, act: Act) -> Bool {
-  @acts.get(act) is some(ids) and ids.has(id)
-}
-
-// Whether the round shows a site entering this state.
-spec fn Round.shows_entering(self, id: SiteId, state: State) -> Bool {
-  match state {
-    :not_voted => false
-    :voted_yes => @shows(id, :voted_yes)
-    :tentative(stamp) => @shows(id, :stamped(stamp))
-    :decided(direction, grounds) => @shows(id, :decided(direction, grounds))
-  }
-}
-
-// Whether the rounds show each site that changed entering its new state, and no other decision.
-spec fn is_true_history(rounds: [Round], before: [Site], after: [Site]) -> Bool {
-  after.size == before.size and every id, site in after {
-    if site.state == before[id].state {
-      shows_no_decision_but(rounds, id, none)
-    } else {
-      before[id].state is not :decided(_, _)
-        and (any round in rounds { round.shows_entering(id, site.state) })
-        and shows_no_decision_but(rounds, id, site.state)
-    }
-  }
-}
-
-spec fn shows_no_decision_but(rounds: [Round], id: SiteId, state: State?) -> Bool {
-  every round in rounds {
-    every act: Act {
-      if act is :decided(direction, grounds) and round.shows(id, act) {
-        state == State.decided(direction, grounds)
-      }
-    }
-  }
-}
 
 pub fn run_phase(edit cluster: Cluster, phase: Phase) -> List<Round> {
   require phase.group_of.size == cluster.sites.size
@@ -247,41 +194,4 @@ fn time_out_all(edit cluster: Cluster, phase: Phase) -> Round {
   }
 
   round
-}
-
-fn Round.record(edit self, site: Site, had_decided: Bool, sent: Message?) {
-  if not had_decided and site.state is :decided(direction, grounds) {
-    @add(site.id, :decided(direction, grounds))
-  } else if sent is some(message) {
-    @add(site.id, act_behind(site, message))
-  }
-}
-
-fn Round.count_loss(edit self) { @lost += 1 }
-
-fn Round.add(edit self, id: SiteId, act: Act) {
-  claim every other: SiteId {
-    every other_act: Act {
-      @shows(other, other_act)
-        == ((old self).shows(other, other_act) or (other == id and other_act == act))
-    }
-  }
-
-  _ = @acts.get_or_insert_by(act, () => Set()).add(id)
-}
-
-// What a site did, given the message that it has just sent.
-fn act_behind(site: Site, sent: Message) -> Act {
-  match (sent.body, sent.to, site.role, site.state) {
-    (:yes_vote, _, _, _) => :voted_yes
-    (:roll_call, _, _, _) => :called_roll
-    (:present(_, _), _, _, _) => :answered_roll
-    (:candidacy(attempt), _, _, _) => :stood(attempt)
-    (:report(attempt, report), :only(candidate), _, _) =>
-      :backed(candidate, attempt, report.stamp())
-    (:proposal(stamp), _, :proposing(proposal), _) => :proposed(stamp, proposal.basis)
-    (:acknowledgment(_), _, _, :tentative(stamp)) => :stamped(stamp)
-    (:outcome(_), _, _, _) => :repeated_outcome
-    else => panic("a site sent a message that doesn't fit its state")
-  }
 }

@@ -1,5 +1,6 @@
 // Worked examples, each of a few phases. The tests that try many runs are in src/searches/.
-import ./site { Vote }
+import ./messages { Attempt, Direction, Stamp }
+import ./site { State, Vote }
 import ./support/clusters { all_yes, decisions, phase, weighted }
 import ./weights
 

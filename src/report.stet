@@ -1,8 +1,8 @@
 // Puts a simulation into words. Sites are numbered from 1 here.
 import unicode
 import ./messages { Direction, Stamp }
-import ./network { Act, Round }
 import ./phases { Phase }
+import ./rounds { Act, Round }
 import ./site { Basis, Grounds, Site, State, first_attempt }
 import ./tally { SiteId, Tally }
 import ./weights { Weights }

@@ -1,7 +1,8 @@
 // Holds the rounds of drawn runs to the network's rules.
 import ../cluster { Cluster }
-import ../network { Round, run_phase }
+import ../network { run_phase }
 import ../phases { Phase }
+import ../rounds { Round }
 import ../site { Site }
 import ../support/clusters { phase }
 import ../support/drawn { Drawer }
