@@ -9,12 +9,22 @@ import ./rounds { Act, Round, is_true_history }
 import ./site { Site, attempt_after, streak_after }
 import ./tally { SiteId }
 
+// No phase lasts longer than this. README.md promises the number, so it's written out, and the
+// claim says where it comes from.
+pub const most_rounds = 37
+
+claim most_rounds == last_round(most_timeouts)
+
+// The round by which the messages run out. Those from before the phase last up to five rounds, and
+// a round of timeouts sends some that last three more.
+spec fn last_round(timeouts: Int) -> Int { 5 + 4 * timeouts }
+
 pub fn run_phase(edit cluster: Cluster, phase: Phase) -> List<Round> {
   require phase.group_of.size == cluster.sites.size
 
   // Every phase ends, however many sites there are and whatever came before it.
   claim terminates
-  claim result.size <= 37
+  claim result.size <= most_rounds
   claim if phase.max_rounds is some(limit) { result.size <= limit }
 
   // Nor does it end by a panic, unless an attempt number, a streak or a count of losses overflows.
@@ -67,7 +77,7 @@ pub fn run_phase(edit cluster: Cluster, phase: Phase) -> List<Round> {
 
     invariant if phase.max_rounds is some(limit) { rounds.size <= limit }
     invariant between_rounds(cluster, phase, stage).is_on_course()
-    decreases 37 - rounds.size
+    decreases most_rounds - rounds.size
 
     spec scene = between_rounds(cluster, phase, stage)
     if not cluster.in_flight.is_empty() {
@@ -91,10 +101,6 @@ pub fn run_phase(edit cluster: Cluster, phase: Phase) -> List<Round> {
 
   rounds
 }
-
-// The round by which the messages run out. Those from before the phase last up to five rounds, and
-// a round of timeouts sends some that last three more.
-spec fn last_round(timeouts: Int) -> Int { 5 + 4 * timeouts }
 
 // Whether every running site has decided or is blocked. A roll call from before this phase's first
 // timeout doesn't show that a site is blocked, since it was taken under another partition.
@@ -185,6 +191,10 @@ fn time_out_all(edit cluster: Cluster, phase: Phase) -> Round {
     spec previous = cluster.sites[id].state
     sent = cluster.time_out(id)
     round.record(cluster.sites[id], had_decided, sent)
+
+    // These two steps split up the invariant about the record, which is otherwise slow to prove.
+    // The round shows this site entering any new state, and what it shows of the others is
+    // unchanged.
     prove cluster.sites[id].state == previous or round.shows_entering(id, cluster.sites[id].state)
     prove every other: SiteId {
       every act: Act {

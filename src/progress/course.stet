@@ -28,6 +28,7 @@ import ./polls {
   is_responsive, must_answer, poll_of, takes_initiative,
 }
 
+// One for each step of the list above.
 pub const most_timeouts = 8
 
 // How many rounds of timeouts a phase has had, and its leader since the last of them.

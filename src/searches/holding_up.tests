@@ -1,7 +1,7 @@
 // Tries to keep a connected majority from deciding, by having the other sites come and go.
 import ../cluster { Cluster }
 import ../messages { Message }
-import ../network { run_phase }
+import ../network { most_rounds, run_phase }
 import ../phases { Phase }
 import ../site { Site }
 import ../support/clusters { after_phases, all_yes, decisions, phase, play, weighted }
@@ -36,7 +36,7 @@ test "a majority that stays the same decides, while the other sites split, crash
   var cluster = after_phases(draw.run())
   site_count = cluster.sites.size
   members = draw.majority(cluster.weights)
-  for _ in 0..37 {
+  for _ in 0..most_rounds {
     _ = run_phase(edit cluster, around(edit draw, members, site_count))
   }
 
