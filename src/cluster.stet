@@ -90,7 +90,7 @@ spec fn Cluster.has_decided(self, direction: Direction) -> Bool {
   }
 }
 
-pub fn Cluster.new(votes: [Vote], weights: Weights, policy: Policy = :prefer_abort) -> Cluster {
+pub fn Cluster.new(votes: [Vote], weights: Weights, policy: Policy) -> Cluster {
   require votes.size == weights.site_count()
   claim result.weights == weights
   claim result.sites.size == votes.size

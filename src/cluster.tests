@@ -30,7 +30,7 @@ test "with no failures, the transaction commits exactly when every vote is yes" 
 }
 
 test "the coordinator commits only once a majority is in tentative commit" {
-  var cluster = Cluster([:yes, :yes, :yes], Weights.equal(3))
+  var cluster = Cluster([:yes, :yes, :yes], Weights.equal(3), :prefer_abort)
   for _ in 0..4 { cluster.pass_on([0, 1, 2]) }  // The request, and three votes.
 
   var alone = copy cluster

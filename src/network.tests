@@ -49,7 +49,7 @@ test "a coordinator that's a majority alone still needs every vote" {
 
 test "an observer coordinates, and its vote of no rules out a commit" {
   vote = each(Vote.all)
-  var cluster = Cluster([vote, :yes, :yes], Weights([0, 1, 1]))
+  var cluster = Cluster([vote, :yes, :yes], Weights([0, 1, 1]), :prefer_abort)
   expect run_phase(edit cluster, phase("aaa")).size <= 5
   expect decisions(cluster).all(outcome => outcome == if vote is :yes { :commit } else { :abort })
 }

@@ -72,7 +72,7 @@ pub data Site {
   streak: Streak = 0,
 }
 
-pub fn Site.new(id: SiteId, weights: Weights, vote: Vote, policy: Policy = :prefer_abort) -> Site {
+pub fn Site.new(id: SiteId, weights: Weights, vote: Vote, policy: Policy) -> Site {
   role: Role = if id == coordinator {
     :collecting_votes(Tally(weights))
   } else {

@@ -124,13 +124,13 @@ test "a site that has backed a candidate ignores rivals and earlier attempts, ev
 }
 
 test "a site that times out before voting aborts, and never votes yes afterward" {
-  var site = Site(1, Weights.equal(3), :yes)
+  var site = Site(1, Weights.equal(3), :yes, :prefer_abort)
   expect site.time_out()?.body == :veto
   expect site.hear(coordinator, :vote_request) == :outcome(:abort)
 }
 
 test "a backer reports whether it has voted, and not how it would" {
-  var site = Site(1, Weights.equal(3), each(Vote.all))
+  var site = Site(1, Weights.equal(3), each(Vote.all), :prefer_abort)
   expect site.hear(2, :candidacy(2)) == :report(2, :not_voted)
   expect calling_site().hear(2, :candidacy(2)) == :report(2, :voted_yes)
 }
