@@ -145,8 +145,7 @@ fn explain(site: Site, wording: Wording) -> Text {
         "waiting for site {leader + 1}'s {awaited} in attempt {site.joined}"
       }
     }
-    :collecting_votes(votes) =>
-      "waiting for votes from {named(votes.members(have_answered: false))}"
+    :collecting_votes(votes) => "waiting for votes from {named(votes.missing())}"
     :calling_roll(roll) => match roll.nominee() {
       none => "waiting for a majority to answer its roll call {progress(roll.present, wording)}"
       some(id) if roll.favorite.rank.is_leading => "waiting for site {id + 1} to finish its attempt"
@@ -169,7 +168,7 @@ fn progress(tally: Tally, wording: Wording) -> Text {
   match wording {
     :by_count => "(has {tally.count}, needs {needed})"
     :by_weight => {
-      lacking = tally.members(have_answered: false).filter(id => tally.weights.by_site[id] > 0)
+      lacking = tally.missing().filter(id => tally.weights.by_site[id] > 0)
       "(has weight {tally.weight}, needs {needed}, lacks {named(lacking)})"
     }
   }

@@ -232,9 +232,7 @@ pub fn Site.time_out(edit self) -> Message? {
           and (every has_backed in election.backers.answered { has_backed })
           and election.latest is none)
       and if proposal.basis is :missing_votes(named) {
-        every id: SiteId {
-          named.has(id) == (election.nonvoters.answered.get(id) == true)
-        }
+        every id: SiteId { named.has(id) == election.nonvoters.includes(id) }
       }
   }
 
@@ -268,7 +266,7 @@ fn Site.basis_for(self, election: Election) -> Basis {
   if election.latest is some(latest) { return :latest_report(latest) }
   if @policy is :prefer_abort or not election.backers.is_everyone() { return :no_attempt }
   if election.nonvoters.count == 0 { return :all_backed }
-  :missing_votes(election.nonvoters.members(have_answered: true))
+  :missing_votes(election.nonvoters.members())
 }
 
 pub fn Site.crash(edit self) {

@@ -43,8 +43,19 @@ pub fn Tally.is_everyone(self) -> Bool {
   @count == @answered.size
 }
 
-// The sites that have answered, or those that haven't.
-pub fn Tally.members(self, have_answered: Bool) -> List<SiteId> {
+// The sites that have been added.
+pub fn Tally.members(self) -> List<SiteId> {
+  claim every id: SiteId { result.has(id) == @includes(id) }
+
+  @sites_marked(true)
+}
+
+// The sites that haven't been added.
+pub fn Tally.missing(self) -> List<SiteId> { @sites_marked(false) }
+
+pub spec fn Tally.includes(self, id: SiteId) -> Bool { @answered.get(id) == true }
+
+fn Tally.sites_marked(self, have_answered: Bool) -> List<SiteId> {
   claim every id: SiteId { result.has(id) == (@answered.get(id) == have_answered) }
 
   var ids = List<SiteId>()
