@@ -35,7 +35,7 @@ test "the coordinator commits only once a majority is in tentative commit" {
 
   var alone = copy cluster
   alone.drain([0])
-  expect alone.sites[0].state == :tentative(Stamp { direction: :commit, attempt: 1 })
+  expect alone.sites[0].state == :undecided(:tentative(Stamp { direction: :commit, attempt: 1 }))
 
   cluster.drain([0, 1])
   expect cluster.sites.map(site => site.decision()) == [:commit, :commit, none]

@@ -21,10 +21,11 @@ pub spec fn is_as_late(stamp: Stamp?, other: Stamp?) -> Bool {
   stamp is some(later) and later.attempt >= earlier.attempt
 }
 
-// What an undecided site tells a candidate about itself. It can back one before it has voted.
-pub type Report = not_voted | voted_yes | tentative(Stamp)
+// How far an undecided site has got. It reports this to a candidate, which it can back before it
+// has voted.
+pub type Stance = not_voted | voted_yes | tentative(Stamp)
 
-pub fn Report.stamp(self) -> Stamp? {
+pub fn Stance.stamp(self) -> Stamp? {
   if self is :tentative(stamp) { stamp } else { none }
 }
 
@@ -35,7 +36,7 @@ pub type Body =
   | roll_call
   | present(Attempt, Rank)  // The latest attempt that the sender has joined, and its rank.
   | candidacy(Attempt)
-  | report(Attempt, Report)  // The sender backs the candidate for this attempt.
+  | report(Attempt, Stance)  // The sender backs the candidate for this attempt.
   | proposal(Stamp)
   | acknowledgment(Attempt)
   | outcome(Direction)

@@ -5,7 +5,7 @@ import ./support/clusters { all_yes, decisions, phase, weighted }
 import ./weights { Weights }
 
 fn tentative(direction: Direction, attempt: Attempt) -> State {
-  :tentative(Stamp { direction, attempt })
+  :undecided(:tentative(Stamp { direction, attempt }))
 }
 
 test "an undisturbed commit takes five rounds and loses nothing" {
@@ -68,7 +68,7 @@ test "a minority learns the outcome from any site that knows it" {
 test "a tentative abort overrides a tentative commit from an earlier attempt" {
   var cluster = all_yes(3, [phase("aaa", 2), phase("abb", 9), phase("abc", 1)])
   expect cluster.sites.map(site => site.state)
-    == [tentative(:commit, 1), tentative(:abort, 2), :voted_yes]
+    == [tentative(:commit, 1), tentative(:abort, 2), :undecided(:voted_yes)]
   _ = run_phase(edit cluster, phase("aa."))
   expect decisions(cluster) == [:abort, :abort, none]
 }

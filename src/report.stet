@@ -107,9 +107,9 @@ fn describe_basis(basis: Basis) -> Text {
 
 fn describe_state(state: State) -> Text {
   match state {
-    :not_voted => "not voted"
-    :voted_yes => "voted yes"
-    :tentative(stamp) => describe_stamp(stamp)
+    :undecided(:not_voted) => "not voted"
+    :undecided(:voted_yes) => "voted yes"
+    :undecided(:tentative(stamp)) => describe_stamp(stamp)
     :decided(direction, _) => past_tense(direction)
   }
 }
@@ -133,13 +133,16 @@ fn describe_grounds(grounds: Grounds) -> Text {
 }
 
 fn explain(site: Site, wording: Wording) -> Text {
-  if site.state is :decided(_, grounds) { return describe_grounds(grounds) }
+  stance = match site.state {
+    :undecided(current) => current
+    :decided(_, grounds) => return describe_grounds(grounds)
+  }
 
   match site.role {
     :idle => "restarted, and waiting to time out"
     :following(leader) => {
-      awaited = if site.stamp()?.attempt == site.joined { "decision" } else { "proposal" }
-      if site.state is :not_voted and site.joined == first_attempt {
+      awaited = if stance.stamp()?.attempt == site.joined { "decision" } else { "proposal" }
+      if stance is :not_voted and site.joined == first_attempt {
         "waiting for the request to vote"
       } else {
         "waiting for site {leader + 1}'s {awaited} in attempt {site.joined}"

@@ -52,7 +52,7 @@ fn act_behind(site: Site, sent: Message) -> Act {
     (:report(attempt, report), :only(candidate), _, _) =>
       :backed(candidate, attempt, report.stamp())
     (:proposal(stamp), _, :proposing(proposal), _) => :proposed(stamp, proposal.basis)
-    (:acknowledgment(_), _, _, :tentative(stamp)) => :stamped(stamp)
+    (:acknowledgment(_), _, _, :undecided(:tentative(stamp))) => :stamped(stamp)
     (:outcome(_), _, _, _) => :repeated_outcome
     else => panic("a site sent a message that doesn't fit its state")
   }
@@ -65,9 +65,9 @@ pub spec fn Round.shows(self, id: SiteId, act: Act) -> Bool {
 // Whether the round shows a site entering this state.
 pub spec fn Round.shows_entering(self, id: SiteId, state: State) -> Bool {
   match state {
-    :not_voted => false
-    :voted_yes => @shows(id, :voted_yes)
-    :tentative(stamp) => @shows(id, :stamped(stamp))
+    :undecided(:not_voted) => false
+    :undecided(:voted_yes) => @shows(id, :voted_yes)
+    :undecided(:tentative(stamp)) => @shows(id, :stamped(stamp))
     :decided(direction, grounds) => @shows(id, :decided(direction, grounds))
   }
 }

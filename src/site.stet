@@ -5,7 +5,7 @@
 // that. A site that times out calls the roll. If a majority answers, the one with the longest
 // streak stands for a new attempt, collects reports until it times out again, and goes on as the
 // coordinator would. An observer never stands, but does all else that a site does.
-import ./messages { Attempt, Body, Direction, Message, Rank, Report, Stamp, Streak, is_as_late }
+import ./messages { Attempt, Body, Direction, Message, Rank, Stamp, Stance, Streak, is_as_late }
 import ./progress/polls { announces, is_responsive, takes_initiative }
 import ./tally { SiteId, Tally }
 import ./weights { Weight, Weights }
@@ -21,7 +21,7 @@ pub type Policy = prefer_abort | prefer_commit
 // Why a site decided as it did.
 pub type Grounds = voted_no | timed_out | majority(Attempt) | told_by(SiteId)
 
-pub type State = not_voted | voted_yes | tentative(Stamp) | decided(Direction, Grounds)
+pub type State = undecided(Stance) | decided(Direction, Grounds)
 
 // What a site is busy with.
 pub type Role =
@@ -79,7 +79,7 @@ pub fn Site.new(id: SiteId, weights: Weights, vote: Vote, policy: Policy) -> Sit
     :following(coordinator)
   }
 
-  Site { id, weights, policy, vote, state: :not_voted, role }
+  Site { id, weights, policy, vote, state: :undecided(:not_voted), role }
 }
 
 // The message that starts the transaction.
@@ -91,18 +91,14 @@ pub fn Site.decision(self) -> Direction? {
   if @state is :decided(direction, _) { direction } else { none }
 }
 
-pub fn Site.stamp(self) -> Stamp? {
-  if @state is :tentative(stamp) { stamp } else { none }
-}
-
 // Whether a site's change of state is one that can be seen: it decides, once and for all, or else
 // it sends the message that goes with its new state.
 pub spec fn is_open_change(before: State, after: State, response: Message?) -> Bool {
   after == before
     or (before is not :decided(_, _) and match after {
-      :not_voted => false
-      :voted_yes => response?.body is some(:yes_vote)
-      :tentative(_) => response?.body is some(:acknowledgment(_))
+      :undecided(:not_voted) => false
+      :undecided(:voted_yes) => response?.body is some(:yes_vote)
+      :undecided(:tentative(_)) => response?.body is some(:acknowledgment(_))
       :decided(_, _) => true
     })
 }
@@ -115,7 +111,7 @@ pub spec fn is_explained(before: State, after: Site, response: Message?) -> Bool
     :vote_request | :veto => false
     :report(_, _) => sent.to is :only(_)
     :proposal(_) => after.role is :proposing(_)
-    :acknowledgment(_) => after.state is :tentative(_)
+    :acknowledgment(_) => after.state is :undecided(:tentative(_))
     else => true
   }
 }
@@ -127,17 +123,13 @@ pub fn Site.receive(edit self, message: Message) -> Message? {
 
   // A site acknowledges an attempt only by entering the tentative state that was proposed in it.
   claim if result is some(sent) and sent.body is :acknowledgment(attempt) {
-    message.body is :proposal(stamp) and stamp.attempt == attempt and @state == :tentative(stamp)
+    message.body is :proposal(stamp)
+      and stamp.attempt == attempt
+      and @state == :undecided(:tentative(stamp))
   }
 
   // A site reports the state that it's in.
-  claim if result?.body is some(:report(_, reported)) {
-    match reported {
-      :not_voted => @state is :not_voted
-      :voted_yes => @state is :voted_yes
-      :tentative(stamp) => @state == :tentative(stamp)
-    }
-  }
+  claim if result?.body is some(:report(_, reported)) { @state == :undecided(reported) }
 
   // A candidate takes in every report for its attempt, and nothing else changes what it has heard.
   claim if old @role is :standing(election) and old @state is not :decided(_, _) {
@@ -152,9 +144,9 @@ pub fn Site.receive(edit self, message: Message) -> Message? {
   claim if @role is :standing(_) { old @role is :standing(_) }
   claim if result?.body is some(:proposal(stamp)) { stamp.attempt == first_attempt }
 
-  if @state is :decided(direction, _) {
-    is_request = message.body is :vote_request | :roll_call | :candidacy(_) | :proposal(_)
-    return if is_request { @reply(message.from, :outcome(direction)) } else { none }
+  stance = match @state {
+    :undecided(current) => current
+    :decided(direction, _) => return @repeat_outcome(message, direction)
   }
 
   match message.body {
@@ -166,7 +158,7 @@ pub fn Site.receive(edit self, message: Message) -> Message? {
       @count_present(@contender(message.from, rank), attempt)
       none
     }
-    :candidacy(attempt) => @back(message.from, attempt)
+    :candidacy(attempt) => @back(message.from, attempt, stance)
     :report(attempt, reported) => {
       @count_report(message.from, attempt, reported)
       none
@@ -179,7 +171,7 @@ pub fn Site.receive(edit self, message: Message) -> Message? {
 
 // Whether `after` has one more backer, and the latest of the stamps that have been reported, and
 // knows just which backers hadn't voted.
-spec fn takes_in(before: Election, from: SiteId, reported: Report, after: Election) -> Bool {
+spec fn takes_in(before: Election, from: SiteId, reported: Stance, after: Election) -> Bool {
   stamp: Stamp? = if reported is :tentative(held) { held } else { none }
   after.attempt == before.attempt
     and after.backers.answered == before.backers.answered.with_item_at(from, true)
@@ -239,7 +231,7 @@ pub fn Site.time_out(edit self) -> Message? {
   if @state is :decided(_, _) { return none }
 
   // Commit hasn't been proposed, and now it can't be.
-  if @state is :not_voted or @role is :collecting_votes(_) { return @veto(:timed_out) }
+  if @state is :undecided(:not_voted) or @role is :collecting_votes(_) { return @veto(:timed_out) }
 
   if @role.answers() is some(answers) {
     @streak = if answers.is_majority() { streak_after(@streak) } else { 0 }
@@ -315,9 +307,9 @@ fn Role.answers(self) -> read Tally? {
 pub fn streak_after(streak: Streak) -> Streak { streak + 1 }
 
 fn Site.cast_vote(edit self) -> Message? {
-  if @state is not :not_voted { return none }
+  if @state is not :undecided(:not_voted) { return none }
   if @vote is :no { return @veto(:voted_no) }
-  @state = :voted_yes
+  @state = :undecided(:voted_yes)
   @reply(coordinator, :yes_vote)
 }
 
@@ -345,15 +337,10 @@ fn Site.stand(edit self, attempt: Attempt) -> Message {
 }
 
 // A site backs at most one candidate for each attempt, so no attempt has two stand-ins.
-fn Site.back(edit self, candidate: SiteId, attempt: Attempt) -> Message? {
+fn Site.back(edit self, candidate: SiteId, attempt: Attempt, stance: Stance) -> Message? {
   if attempt <= @joined { return none }
   @join(candidate, attempt)
-  @reply(candidate, :report(attempt, @report()))
-}
-
-fn Site.report(self) -> Report {
-  if @state is :tentative(stamp) { return :tentative(stamp) }
-  if @state is :voted_yes { :voted_yes } else { :not_voted }
+  @reply(candidate, :report(attempt, stance))
 }
 
 fn Site.join(edit self, leader: SiteId, attempt: Attempt) {
@@ -361,7 +348,7 @@ fn Site.join(edit self, leader: SiteId, attempt: Attempt) {
   if leader != @id { @role = :following(leader) }
 }
 
-fn Site.count_report(edit self, from: SiteId, attempt: Attempt, reported: Report) {
+fn Site.count_report(edit self, from: SiteId, attempt: Attempt, reported: Stance) {
   :standing(election) = edit @role else return
   if attempt != election.attempt { return }
   election.backers.add(from)
@@ -383,7 +370,7 @@ fn Site.propose(edit self, attempt: Attempt, take basis: Basis) -> Message {
 fn Site.accept(edit self, leader: SiteId, stamp: Stamp) -> Message? {
   if stamp.attempt < @joined { return none }
   @join(leader, stamp.attempt)
-  @state = :tentative(stamp)
+  @state = :undecided(:tentative(stamp))
   @reply(leader, :acknowledgment(stamp.attempt))
 }
 
@@ -410,6 +397,12 @@ fn Site.veto(edit self, grounds: Grounds) -> Message {
 fn Site.adopt(edit self, from: SiteId, direction: Direction) -> Message? {
   @decide(direction, :told_by(from))
   none
+}
+
+// A site that has decided answers any request with the outcome.
+fn Site.repeat_outcome(self, message: Message, direction: Direction) -> Message? {
+  is_request = message.body is :vote_request | :roll_call | :candidacy(_) | :proposal(_)
+  if is_request { @reply(message.from, :outcome(direction)) } else { none }
 }
 
 fn Site.reply(self, to: SiteId, body: Body) -> Message {

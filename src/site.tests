@@ -120,7 +120,7 @@ test "a site that has backed a candidate ignores rivals and earlier attempts, ev
   site.crash()
   expect site.hear(3, :candidacy(3)) is none
   expect site.hear(0, :proposal(Stamp { direction: :commit, attempt: 1 })) is none
-  expect site.state == :voted_yes
+  expect site.state == :undecided(:voted_yes)
 }
 
 test "a site that times out before voting aborts, and never votes yes afterward" {

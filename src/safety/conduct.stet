@@ -19,9 +19,9 @@ pub spec fn is_grounded(site: Site, sent: [Message]) -> Bool {
 
 pub spec fn is_state_grounded(site: Site, sent: [Message]) -> Bool {
   match site.state {
-    :not_voted => true
-    :voted_yes => has_said(sent, site.id, :yes_vote)
-    :tentative(stamp) => was_proposed(sent, stamp) and stamp.attempt <= site.joined
+    :undecided(:not_voted) => true
+    :undecided(:voted_yes) => has_said(sent, site.id, :yes_vote)
+    :undecided(:tentative(stamp)) => was_proposed(sent, stamp) and stamp.attempt <= site.joined
     :decided(direction, grounds) => may_decide(sent, site.weights, direction)
       and if grounds is :majority(attempt) {
         was_carried(sent, site.weights, Stamp { direction, attempt })
@@ -49,15 +49,15 @@ pub spec fn is_role_grounded(site: Site, sent: [Message]) -> Bool {
 // Whether a site's state will stop it from contradicting this message, if it's the sender.
 pub spec fn remembers(site: Site, message: Message) -> Bool {
   message.from != site.id or match message.body {
-    :yes_vote => site.vote is :yes and site.state is not :not_voted
+    :yes_vote => site.vote is :yes and site.state is not :undecided(:not_voted)
     :veto => site.state is :decided(_, _)
     :candidacy(_) => site.role is not :collecting_votes(_)
     :report(attempt, reported) => attempt <= site.joined
       and site.role is not :collecting_votes(_)
-      and if reported is :voted_yes { site.state is not :not_voted }
+      and if reported is :voted_yes { site.state is not :undecided(:not_voted) }
     :acknowledgment(attempt) => attempt <= site.joined and match site.state {
-      :not_voted | :voted_yes => false
-      :tentative(stamp) => attempt <= stamp.attempt
+      :undecided(:not_voted | :voted_yes) => false
+      :undecided(:tentative(stamp)) => attempt <= stamp.attempt
       :decided(_, _) => true
     }
     :proposal(stamp) => stamp.attempt <= site.last_stood and match site.role {

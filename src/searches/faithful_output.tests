@@ -2,7 +2,7 @@
 // the plain network. The words are written out again here, so that a slip in report.stet shows.
 import server/scenarios
 import ../main { with_tool }
-import ../messages { Attempt, Report, Stamp }
+import ../messages { Attempt, Stamp, Stance }
 import ../phases { Phase }
 import ../site { Policy, Site }
 import ../support/drawn { Drawer, Run, groups_in, site_numbers }
@@ -98,7 +98,11 @@ fn act_words(event: Event, run: Run, plain: PlainNetwork) -> Text? {
   if before.state is :decided(_, _) { return sent.map(_ => "answered with the outcome") }
   if after.state is :decided(_, _) { return "{state_words(after)}: {reason_words(after, run)}" }
   if after.state != before.state {
-    return if after.state is :voted_yes { "voted yes" } else { "entered {state_words(after)}" }
+    return if after.state is :undecided(:voted_yes) {
+      "voted yes"
+    } else {
+      "entered {state_words(after)}"
+    }
   }
 
   if after.last_stood != before.last_stood {
@@ -107,7 +111,7 @@ fn act_words(event: Event, run: Run, plain: PlainNetwork) -> Text? {
 
   message = try sent
   if after.joined != before.joined and message.to is :only(candidate) {
-    reported: Text = if after.state is :tentative(_) {
+    reported: Text = if after.state is :undecided(:tentative(_)) {
       state_words(after)
     } else {
       "no tentative state"
@@ -126,7 +130,7 @@ fn act_words(event: Event, run: Run, plain: PlainNetwork) -> Text? {
 }
 
 // This goes by the reports that reached the stand-in, and not by what it kept of them.
-fn proposal_words(attempt: Attempt, reports: [Report?], policy: Policy) -> Text {
+fn proposal_words(attempt: Attempt, reports: [Stance?], policy: Policy) -> Text {
   stamps = reports.filter_map(report => report?.stamp())
   if stamps.max_by(stamp => stamp.attempt) is some(latest) {
     return "proposed {latest.direction.name} in attempt {attempt}: a majority elected it, and the latest report was {stamp_words(latest)}"
@@ -151,9 +155,9 @@ fn row_for(site: Site, phase: Phase, run: Run) -> PrintedSite {
 
 fn state_words(site: Site) -> Text {
   match site.state {
-    :not_voted => "not voted"
-    :voted_yes => "voted yes"
-    :tentative(stamp) => stamp_words(stamp)
+    :undecided(:not_voted) => "not voted"
+    :undecided(:voted_yes) => "voted yes"
+    :undecided(:tentative(stamp)) => stamp_words(stamp)
     :decided(:commit, _) => "committed"
     :decided(:abort, _) => "aborted"
   }
@@ -170,8 +174,8 @@ fn reason_words(site: Site, run: Run) -> Text {
     (:decided(_, :majority(attempt)), _) => "a majority acknowledged attempt {attempt}"
     (:decided(_, :told_by(id)), _) => "told by site {id + 1}"
     (_, :idle) => "restarted, and waiting to time out"
-    (:not_voted, :following(_)) if site.joined == 1 => "waiting for the request to vote"
-    (:tentative(stamp), :following(leader)) if stamp.attempt == site.joined =>
+    (:undecided(:not_voted), :following(_)) if site.joined == 1 => "waiting for the request to vote"
+    (:undecided(:tentative(stamp)), :following(leader)) if stamp.attempt == site.joined =>
       "waiting for site {leader + 1}'s decision in attempt {stamp.attempt}"
     (_, :following(leader)) => "waiting for site {leader + 1}'s proposal in attempt {site.joined}"
     (_, :collecting_votes(votes)) => "waiting for votes from {site_words(numbers_in(votes, false))}"

@@ -1,6 +1,6 @@
 // A plain version of the network, written from NOTES.md. It drives the real sites, but shares no
 // code with cluster.stet or network.stet, and it keeps a full record of what each site did.
-import ../messages { Attempt, Message, Report }
+import ../messages { Attempt, Message, Stance }
 import ../phases { Phase }
 import ../site { Policy, Site, Vote, vote_request }
 import ../tally { SiteId }
@@ -40,8 +40,8 @@ pub fn PlainNetwork.run(edit self, phase: Phase) -> List<PlainRound> {
 }
 
 // For each site, its report for this attempt, or none if that hasn't reached the candidate.
-pub fn PlainNetwork.reports_to(self, candidate: SiteId, attempt: Attempt) -> List<Report?> {
-  var reports: List<Report?> = List.filled(@sites.size, none)
+pub fn PlainNetwork.reports_to(self, candidate: SiteId, attempt: Attempt) -> List<Stance?> {
+  var reports: List<Stance?> = List.filled(@sites.size, none)
   for message in @arrived {
     :report(answered, report) = message.body else continue
     if message.to == :only(candidate) and answered == attempt { reports[message.from] = report }
