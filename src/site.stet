@@ -198,34 +198,13 @@ pub fn Site.time_out(edit self) -> Message? {
     election.backers.count == 0 and election.latest is none and election.nonvoters.count == 0
   }
 
-  // A stand-in needs a majority, and follows the latest stamp that it has heard of. With none, it
-  // proposes commit exactly if it prefers to, and every site has backed it after voting yes.
+  // Only a stand-in that a majority has backed proposes, and it goes by the reports that it heard.
   claim if result?.body is some(:proposal(stamp)) {
     old @role is :standing(election)
       and election.backers.is_majority()
       and stamp.attempt == election.attempt
-      and if election.latest is some(latest) {
-        stamp.direction == latest.direction
-      } else {
-        (stamp.direction is :commit)
-          == (old @policy is :prefer_commit
-            and (every has_backed in election.backers.answered { has_backed })
-            and election.nonvoters.count == 0)
-      }
-  }
-
-  // It puts an abort down to missing votes exactly if it would otherwise have proposed commit, and
-  // it names the backers that hadn't voted.
-  claim if result?.body is some(:proposal(stamp)) and old @role is :standing(election) {
-    @role is :proposing(proposal)
-      and (proposal.basis is :missing_votes(_))
-        == (stamp.direction is :abort
-          and old @policy is :prefer_commit
-          and (every has_backed in election.backers.answered { has_backed })
-          and election.latest is none)
-      and if proposal.basis is :missing_votes(named) {
-        every id: SiteId { named.has(id) == election.nonvoters.includes(id) }
-      }
+      and @role is :proposing(proposal)
+      and follows_reports(old @policy, election, stamp.direction, proposal.basis)
   }
 
   if @state is :decided(_, _) { return none }
@@ -250,6 +229,29 @@ pub fn Site.time_out(edit self) -> Message? {
   favorite = @contender(@id, Rank { is_leading: false, streak: @streak })
   @role = :calling_roll(RollCall { present: Tally(@weights), highest_attempt: @joined, favorite })
   @broadcast(:roll_call)
+}
+
+// What a stand-in has to propose, and the reason that it has to give. The first case that fits
+// wins.
+spec fn follows_reports(
+  policy: Policy,
+  election: Election,
+  direction: Direction,
+  basis: Basis,
+) -> Bool {
+  may_prefer_commit = policy is :prefer_commit
+    and every has_backed in election.backers.answered { has_backed }
+  if election.latest is some(latest) {
+    direction == latest.direction and basis == :latest_report(latest)
+  } else if not may_prefer_commit {
+    direction is :abort and basis is :no_attempt
+  } else if election.nonvoters.count == 0 {
+    direction is :commit and basis is :all_backed
+  } else {
+    direction is :abort
+      and basis is :missing_votes(named)
+      and every id: SiteId { named.has(id) == election.nonvoters.includes(id) }
+  }
 }
 
 // If no backer has a stamp, nobody has committed. But a site that's missing may have aborted, and
