@@ -4,7 +4,8 @@
 // The coordinator collects votes, proposes commit, and decides once a majority has acknowledged
 // that. A site that times out calls the roll. If a majority answers, the one with the longest
 // streak stands for a new attempt, collects reports until it times out again, and goes on as the
-// coordinator would. An observer never stands, but does all else that a site does.
+// coordinator would. A leader is the coordinator or such a stand-in. An observer never stands, but
+// does all else that a site does.
 import ./messages { Attempt, Body, Direction, Message, Rank, Stamp, Stance, Streak, is_as_late }
 import ./progress/polls { announces, is_responsive, takes_initiative }
 import ./tally { SiteId, Tally }

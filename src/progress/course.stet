@@ -1,16 +1,19 @@
 // Why every phase ends, with any majority decided. Nothing here is compiled.
 //
 // A phase may start with the sites in any state, since earlier partitions left them with stale
-// polls. After each round of timeouts, call the steadiest site of a connected majority its leader.
-// A leader stays one for as long as a majority answers it, and for good once it has decided. Each
-// round of timeouts, once its messages have run out, rules out more:
+// polls. After each round of timeouts, call the steadiest site of a connected majority the
+// frontrunner. It may be doing nothing yet, unlike a site that's leading, which is standing or
+// proposing. A frontrunner stays one for as long as a majority answers it, and for good once it has
+// decided. Each round of timeouts, once its messages have run out, rules out more:
 //
-//   1. A roll call is answered by the caller's whole group, so only the leader can nominate itself.
-//   2. Only the leader stands.
-//   3. Only the leader proposes, so nobody interrupts it. Its roll call learns every attempt, and
-//      nominates it.
+//   1. A roll call is answered by the caller's whole group, so only the frontrunner can nominate
+//      itself.
+//   2. Only the frontrunner stands.
+//   3. Only the frontrunner proposes, so nobody interrupts it. Its roll call learns every attempt,
+//      and nominates it.
 //   4. If it stands, it's for a higher attempt than any in its group, and so it's elected.
-//   5. If it proposes, the whole group acknowledges that, and so it decides. It stays the leader.
+//   5. If it proposes, the whole group acknowledges that, and so it decides. It stays the
+//      frontrunner.
 //   6. It's past calling the roll.
 //   7. It's past standing, and so it decides.
 //   8. The rest of its group call the roll, and are told the outcome.
@@ -31,15 +34,15 @@ import ./polls {
 // One for each step of the list above.
 pub const most_timeouts = 8
 
-// How many rounds of timeouts a phase has had, and its leader since the last of them.
-pub spec data Stage { timeouts: Int = 0, leader: Int = nobody }
+// How many rounds of timeouts a phase has had, and its frontrunner since the last of them.
+pub spec data Stage { timeouts: Int = 0, frontrunner: Int = nobody }
 
 // A phase, between two of its events.
 pub spec data Scene {
   phase: Phase,
   weights: Weights,
   timeouts: Int,
-  leader: Int,
+  frontrunner: Int,
   sites: [Site],
   mail: Mail,
 }
@@ -50,7 +53,7 @@ pub spec fn between_rounds(cluster: Cluster, phase: Phase, stage: Stage) -> Scen
     phase,
     weights: cluster.weights,
     timeouts: stage.timeouts,
-    leader: stage.leader,
+    frontrunner: stage.frontrunner,
     sites: cluster.sites,
     mail,
   }
@@ -58,9 +61,14 @@ pub spec fn between_rounds(cluster: Cluster, phase: Phase, stage: Stage) -> Scen
 
 // The stage that begins once the sites have timed out, and have become `after`.
 pub spec fn Scene.next_stage(self, after: [Site]) -> Stage {
-  has_decided = @timeouts > 0 and 0 <= @leader < after.size and is_decided(after[@leader])
-  leader = if has_decided { @leader } else { steadiest(@phase, @weights, after, after.size) }
-  Stage { timeouts: @timeouts + 1, leader }
+  has_decided = @timeouts > 0 and 0 <= @frontrunner < after.size and is_decided(after[@frontrunner])
+  frontrunner = if has_decided {
+    @frontrunner
+  } else {
+    steadiest(@phase, @weights, after, after.size)
+  }
+
+  Stage { timeouts: @timeouts + 1, frontrunner }
 }
 
 // The same scene, with the network at another point in its round.
@@ -74,8 +82,10 @@ pub spec fn Scene.is_on_course(self) -> Bool {
   @sites.size == @phase.group_of.size == @weights.site_count()
     and (every id, site in @sites { site.id == id and site.weights == @weights })
     and if @timeouts > 0 {
-      (@leader == nobody or @phase.is_running(@leader))
-        and (@leader == nobody or is_decided(@sites[@leader]) or @is_leader_steadiest())
+      (@frontrunner == nobody or @phase.is_running(@frontrunner))
+        and (@frontrunner == nobody
+          or is_decided(@sites[@frontrunner])
+          or @is_frontrunner_steadiest())
         and (every message in @mail.messages { @is_message_on_course(message) })
         and every id in 0..@sites.size {
           if @phase.is_running(id) { @is_site_on_course(id) }
@@ -83,25 +93,25 @@ pub spec fn Scene.is_on_course(self) -> Bool {
     }
 }
 
-pub spec fn Scene.is_leader_steadiest(self) -> Bool {
+pub spec fn Scene.is_frontrunner_steadiest(self) -> Bool {
   every id in 0..@sites.size {
-    if @phase.are_together(id, @leader) { is_as_steady(@weights, @sites, @leader, id) }
+    if @phase.are_together(id, @frontrunner) { is_as_steady(@weights, @sites, @frontrunner, id) }
   }
 }
 
 pub spec fn Scene.is_message_on_course(self, message: Message) -> Bool {
   if message.from >= @sites.size { return false }
   sender = @sites[message.from]
-  is_from_leader = message.from == @leader
+  is_from_frontrunner = message.from == @frontrunner
   (if message.body is :present(_, rank) {
     rank.streak == sender.streak
-      and (if is_from_leader { @timeouts < 8 and @is_leader_steadiest() })
+      and (if is_from_frontrunner { @timeouts < 8 and @is_frontrunner_steadiest() })
       and if rank.is_leading {
-        (is_from_leader or @timeouts < 3) and (is_leading(sender) or poll_of(sender) is none)
+        (is_from_frontrunner or @timeouts < 3) and (is_leading(sender) or poll_of(sender) is none)
       }
   })
     and if bid_in(message.body) is not none and @timeouts >= 3 {
-      is_from_leader
+      is_from_frontrunner
         and @timeouts < 8
         and (is_decided(sender)
           or (poll_of(sender) is some(poll) and poll.question == message.body))
@@ -111,12 +121,12 @@ pub spec fn Scene.is_message_on_course(self, message: Message) -> Bool {
 pub spec fn Scene.is_site_on_course(self, id: Int) -> Bool {
   0 <= id < @sites.size
     and not is_collecting_votes(@sites[id])
-    and @phase.is_in_majority(@weights, id) == @phase.are_together(id, @leader)
+    and @phase.is_in_majority(@weights, id) == @phase.are_together(id, @frontrunner)
     and if poll_of(@sites[id]) is some(poll) {
       poll.answers.weights == @weights
         and poll.answers.answered.size == @sites.size
         and not (poll.question is :proposal(_) and poll.answers.is_majority())
-        and is_timely(poll.question, id == @leader, @timeouts)
+        and is_timely(poll.question, id == @frontrunner, @timeouts)
         and (if poll.favorite is some(favorite) and favorite != as_contender(@sites[id]) {
           favorite.id != id
             and is_preferred(favorite, as_contender(@sites[id]))
@@ -133,17 +143,17 @@ pub spec fn Scene.is_site_on_course(self, id: Int) -> Bool {
           }
         }
     } else {
-      is_follower = @phase.is_in_majority(@weights, id) and id != @leader
-      is_decided(@sites[id]) or @timeouts < 3 or (is_follower and @timeouts < 8)
+      is_frontrunners_peer = @phase.is_in_majority(@weights, id) and id != @frontrunner
+      is_decided(@sites[id]) or @timeouts < 3 or (is_frontrunners_peer and @timeouts < 8)
     }
 }
 
 // Whether a site may still be asking this question, after so many rounds of timeouts.
-pub spec fn is_timely(question: Body, is_leader: Bool, timeouts: Int) -> Bool {
+pub spec fn is_timely(question: Body, is_frontrunner: Bool, timeouts: Int) -> Bool {
   match question {
-    :roll_call => not is_leader or timeouts < 6
-    :candidacy(_) => timeouts < if is_leader { 7 } else { 2 }
-    else => timeouts < if is_leader { 8 } else { 3 }
+    :roll_call => not is_frontrunner or timeouts < 6
+    :candidacy(_) => timeouts < if is_frontrunner { 7 } else { 2 }
+    else => timeouts < if is_frontrunner { 8 } else { 3 }
   }
 }
 
@@ -156,9 +166,9 @@ pub spec fn is_fresh(question: Body, timeouts: Int) -> Bool {
   }
 }
 
-// Whether this is a leader's roll call that no rival can put out of date.
+// Whether this is a frontrunner's roll call that no rival can put out of date.
 pub spec fn Scene.is_surveying(self, id: Int, poll: Poll) -> Bool {
-  poll.question is :roll_call and id == @leader and @timeouts >= 3
+  poll.question is :roll_call and id == @frontrunner and @timeouts >= 3
 }
 
 pub spec fn Scene.is_peer_on_course(self, id: Int, poll: Poll, peer: Int) -> Bool {
@@ -172,8 +182,8 @@ pub spec fn Scene.is_peer_on_course(self, id: Int, poll: Poll, peer: Int) -> Boo
     and (if has_answered and @is_surveying(id, poll) {
       @sites[peer].joined <= poll.highest_attempt
     })
-    and if has_answered and peer == @leader {
-      @timeouts < 8 and (id == @leader or poll.favorite?.id != id)
+    and if has_answered and peer == @frontrunner {
+      @timeouts < 8 and (id == @frontrunner or poll.favorite?.id != id)
     }
 }
 
@@ -268,14 +278,17 @@ pub proof fn after_timeouts(scene: Scene, after: Cluster) {
   spec later = between_rounds(after, scene.phase, scene.next_stage(after.sites))
   claim later.is_on_course()
 
-  if later.leader != nobody { only_one_majority(scene.phase, scene.weights, later.leader) }
-  if scene.timeouts > 0 and scene.leader != nobody {
-    polls_are_complete(scene, scene.leader)
+  if later.frontrunner != nobody {
+    only_one_majority(scene.phase, scene.weights, later.frontrunner)
+  }
 
-    // A leader is only replaced if it's interrupted or its poll was stale, and then it calls the
-    // roll.
-    prove if is_leading(after.sites[scene.leader]) or scene.timeouts >= 5 {
-      later.leader == scene.leader
+  if scene.timeouts > 0 and scene.frontrunner != nobody {
+    polls_are_complete(scene, scene.frontrunner)
+
+    // A frontrunner is only replaced if it's interrupted or its poll was stale, and then it calls
+    // the roll.
+    prove if is_leading(after.sites[scene.frontrunner]) or scene.timeouts >= 5 {
+      later.frontrunner == scene.frontrunner
     }
   }
 
@@ -285,12 +298,12 @@ pub proof fn after_timeouts(scene: Scene, after: Cluster) {
     if scene.timeouts > 0 { polls_are_complete(scene, id) }
     prove takes_initiative(scene.sites[id], after.sites[id])
     prove later.phase.is_in_majority(later.weights, id)
-      == later.phase.are_together(id, later.leader)
+      == later.phase.are_together(id, later.frontrunner)
     if poll_of(after.sites[id]) is some(poll) {
       prove poll.answers.weights == later.weights
       prove poll.answers.answered.size == later.sites.size
       prove not poll.answers.is_majority()
-      prove is_timely(poll.question, id == later.leader, later.timeouts)
+      prove is_timely(poll.question, id == later.frontrunner, later.timeouts)
       prove every peer in 0..later.sites.size { later.is_peer_on_course(id, poll, peer) }
     }
   }

@@ -4,7 +4,7 @@ import ../site { Site }
 import ../tally { Tally }
 import ../weights { Weights, heavy_sets_overlap }
 
-// The leader of a partition that has no majority.
+// The frontrunner of a partition that has no majority.
 pub const nobody = -1
 
 // Whether `a` ranks no lower than `b` when neither is leading. Observers come last, and then it
@@ -33,13 +33,13 @@ pub spec fn steadiest(phase: Phase, weights: Weights, sites: [Site], end: Int) -
   }
 }
 
-pub proof fn only_one_majority(phase: Phase, weights: Weights, leader: Int) {
-  require phase.is_in_majority(weights, leader), phase.group_of.size == weights.site_count()
+pub proof fn only_one_majority(phase: Phase, weights: Weights, frontrunner: Int) {
+  require phase.is_in_majority(weights, frontrunner), phase.group_of.size == weights.site_count()
   claim every id in 0..phase.group_of.size {
-    phase.is_in_majority(weights, id) == phase.are_together(id, leader)
+    phase.is_in_majority(weights, id) == phase.are_together(id, frontrunner)
   } by {
     if phase.is_in_majority(weights, id) {
-      heavy_sets_overlap(weights, phase.peers_of(id), phase.peers_of(leader))
+      heavy_sets_overlap(weights, phase.peers_of(id), phase.peers_of(frontrunner))
     }
   }
 }
