@@ -1,4 +1,4 @@
-// finish [--prefer-commit] [--weights WEIGHTS] VOTES PHASE...
+// finish [--quiet] [--prefer-commit] [--weights WEIGHTS] VOTES [PHASE...]
 //
 // Runs one transaction through a sequence of network partitions, and prints what becomes of it.
 import cli
@@ -8,8 +8,8 @@ import ./cluster { Cluster }
 import ./network { run_phase }
 import ./phases { Phase }
 import ./report { Wording }
-import ./scenario
-import ./site { Policy, Vote }
+import ./scenario { Scenario }
+import ./site { Policy }
 import ./weights { Weights }
 
 // Simulates a quorum-based three-phase commit through a sequence of network partitions.
@@ -34,21 +34,17 @@ Options is cli.Cli {
   votes as "VOTES", phases as "PHASE", weights as "--weights WEIGHTS", quiet as "-q --quiet"
 }
 
-fn simulate_transaction(
-  votes: [Vote],
-  weights: Weights,
-  policy: Policy,
-  phases: [Phase],
-  wording: Wording,
-  is_quiet: Bool,
-) {
-  var cluster = Cluster(votes, weights, policy)
-  io.write_stdout(report.introduction(cluster.sites, weights, wording))
-  for index, phase in phases {
+// How a simulation is printed.
+data Style { wording: Wording, shows_rounds: Bool }
+
+fn simulate_transaction(scenario: Scenario, style: Style) {
+  var cluster = Cluster(scenario.votes, scenario.weights, scenario.policy)
+  io.write_stdout(report.introduction(cluster.sites, scenario.weights, style.wording))
+  for index, phase in scenario.phases {
     io.write_stdout(report.heading(index + 1, phase))
     rounds = run_phase(edit cluster, phase)
-    if not is_quiet { io.write_stdout(report.history(rounds)) }
-    io.write_stdout(report.states(cluster.sites, phase, wording))
+    if style.shows_rounds { io.write_stdout(report.history(rounds)) }
+    io.write_stdout(report.states(cluster.sites, phase, style.wording))
   }
 
   io.write_stdout(report.conclusion(cluster.sites))
@@ -80,7 +76,8 @@ fn main() -> u8 {
 
   policy: Policy = if options.prefer_commit { :prefer_commit } else { :prefer_abort }
   wording: Wording = if options.weights is none { :by_count } else { :by_weight }
-  simulate_transaction(votes, weights, policy, phases, wording, options.quiet) catch e {
+  style = Style { wording, shows_rounds: not options.quiet }
+  simulate_transaction(Scenario { votes, weights, policy, phases }, style) catch e {
     return io.report(1, "finish: output was lost: {e}")
   }
 

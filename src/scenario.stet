@@ -1,8 +1,11 @@
-// Reads the votes, the weights and the phases that the user typed.
+// What's to be simulated, and how the votes, the weights and the phases that the user typed are
+// read.
 import ./phases { Phase }
-import ./site { Vote }
+import ./site { Policy, Vote }
 import ./tally { SiteId }
 import ./weights { Weight, Weights, max_weight }
+
+pub data Scenario { votes: List<Vote>, weights: Weights, policy: Policy, phases: List<Phase> }
 
 pub type Mistake =
   | bad_vote(Text)
