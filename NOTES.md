@@ -29,13 +29,10 @@ sites that are down. These rules hold whatever the weights and the options.
 ## Other rules that a user would notice
 These are the ones that neither SPEC.md nor README.md gives.
 
-- Three kinds of site decide with no tentative state first: one that hasn't voted yes aborts, a
-  coordinator that times out waiting for votes aborts, and a site that's told the outcome adopts it.
 - A candidate listens for reports until it times out, even if it already has a majority.
 - Following another site's attempt neither adds to a site's streak nor ends it.
 - A site's message to itself takes a round too, so a leader stamps its own proposal with the others,
   and the sites that a count `lacks` may include the one that's counting.
-- Timers are shared: no site times out while any message is in flight, even in another group.
 - A phase with `:N` ends sooner if every running site has decided or can't find a majority.
 - Sites that do the same thing in a round share a line, which names each of them once. Those that
   answer with the outcome come last, after any decisions.

@@ -4,6 +4,52 @@ import ../main { expect_run }
 
 with scenarios
 
+// README.md begins with this run.
+test "the survivors finish the commit that their coordinator began" {
+  expect_run(
+    "yes,yes,yes all:3 2,3",
+    """
+      Votes: yes, yes, yes. Site 1 coordinates, and a majority is 2 of 3.
+
+      Phase 1: sites 1-3 together
+        round 1  sites 1-3 voted yes
+        round 2  site 1 proposed commit in attempt 1: every site voted yes
+        round 3  sites 1-3 entered tentative commit (attempt 1)
+
+        site 1  tentative commit (attempt 1)  waiting for acknowledgments of commit in attempt 1 (has 0, needs 2)
+        site 2  tentative commit (attempt 1)  waiting for site 1's decision in attempt 1
+        site 3  tentative commit (attempt 1)  waiting for site 1's decision in attempt 1
+
+      Phase 2: sites 2-3 together; site 1 down
+        round 1   the network lost 3 messages
+        round 2   sites 2-3 timed out and called the roll
+        round 3   sites 2-3 answered the roll call
+                  the network lost 2 messages
+        round 4   messages arrived, and no site had to act
+        round 5   site 2 stood for election in attempt 2
+                  site 3 timed out and called the roll
+        round 6   sites 2-3 backed site 2 for attempt 2, reporting tentative commit (attempt 1)
+                  sites 2-3 answered the roll call
+                  the network lost 2 messages
+        round 7   messages arrived, and no site had to act
+      > round 8   site 2 proposed commit in attempt 2: a majority elected it, and the latest report was tentative commit (attempt 1)
+                  site 3 timed out and called the roll
+        round 9   sites 2-3 entered tentative commit (attempt 2)
+                  sites 2-3 answered the roll call
+                  the network lost 2 messages
+        round 10  site 2 committed: a majority acknowledged attempt 2
+        round 11  site 3 committed: told by site 2
+                  the network lost 1 message
+
+        site 1  tentative commit (attempt 1)  down
+        site 2  committed                     a majority acknowledged attempt 2
+        site 3  committed                     told by site 2
+
+      Result: sites 2-3 committed; site 1 undecided.
+      """,
+  )
+}
+
 test "the survivors commit if just one of them heard the coordinator's proposal" {
   expect_run(
     "yes,yes,yes all:2 1,3/2:1 2,3",
